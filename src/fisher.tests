@@ -1,0 +1,61 @@
+import big { Integer }
+import ./samples { SmallTable, table_of }
+
+const billion = 1_000_000_000
+
+fn shown(a: Count, b: Count, c: Count, d: Count) -> Text { score(table_of(a, b, c, d)).text() }
+
+// The expected values in this file are from mpmath, at 110 digits.
+test "ordinary tables" {
+  expect shown(3, 1, 1, 3) == "0.242857"  // The lady tasting tea: 17/70.
+  expect shown(8, 2, 12, 78) == "2.37827e-5"
+  expect shown(110, 2442, 111, 29114) == "9.76348e-61"
+  expect shown(1, 40_000, 50_000, billion) == "0.864665"
+}
+
+test "zero cells" {
+  expect shown(5, 0, 0, 5) == "0.00396825"
+  expect shown(0, 5, 5, 0) == "1.00000"
+  expect shown(3, 0, 7, 90) == "0.000742115"
+  expect shown(4, 6, 0, 0) == "1.00000"
+  expect shown(0, 0, 0, 0) == "1.00000"
+  expect shown(1, 0, 0, Int.max_value() - 1) == "1.08420e-19"
+}
+
+test "probabilities far below the smallest float" {
+  expect shown(30_000, 970_000, 1_970_000, 9_997_030_000) == "7.31530e-52636"
+  expect shown(2 * billion, billion, billion, 3 * billion) == "6.34708e-269902582"
+  expect shown(5 * billion, 0, 0, 5 * billion) == "2.87242e-3010299952"
+  expect shown(4 * billion * billion, 1, 2, 5 * billion * billion) == "4.39067e-2685092597961980222"
+}
+
+test "billions of pairings, near independence" {
+  expect shown(billion + 1, billion, billion, billion) == "0.500006"
+  expect shown(billion + 40_000, billion, billion, billion) == "0.263558"
+  expect shown(billion - 40_000, billion, billion, billion) == "0.736469"
+  expect shown(100_300_000, billion, billion, 10 * billion) == "6.96321e-164"
+}
+
+fn choose(n: Int, k: Int) -> Integer {
+  var ways = Integer.from_int(1)
+  for i in 0..k {
+    division = ways.mul_int(n - i).div_rem_floor(Integer.from_int(i + 1)) else panic("i + 1 > 0")
+    ways = division.quotient
+  }
+
+  ways
+}
+
+test "small tables match a count of the ways to draw them" (small: SmallTable) {
+  [a, b, c, d] = small.counts
+  var ways = Integer.from_int(0)
+  for joint in a..=min(a + b, a + c) {
+    ways = ways.add(choose(a + b, joint).mul(choose(c + d, a + c - joint)))
+  }
+
+  exact = ways.divide_to_float(choose(a + b + c + d, a + c)) else panic("it's at most 1")
+
+  // Either rounding is right for a value that's halfway between two figures.
+  either_rounding = [figure.of(exact * (1.0 - 1e-11)), figure.of(exact * (1.0 + 1e-11))]
+  expect either_rounding.has(score(small.cells()))
+}
