@@ -45,6 +45,32 @@ const negligible = 1e-17
 
 // Returns the tail's probability as a multiple of its first term's, which can't underflow.
 fn relative_tail(cells: Table) -> F64 {
+  // The terms take about this many steps to fall by a factor of e.
+  reach = 1.0 / (initial_decay(cells).abs() + curvature(cells).sqrt())
+  stride = (reach / samples_in_reach).to_int() else panic("the curvature is above 0")
+  if stride < min_stride { summed_tail(cells) } else { sampled_tail(cells, stride) }
+}
+
+// The error of sampling falls with the fourth power of this. At 64 it's about 1e-10.
+const samples_in_reach = 64.0
+
+// A sample costs about as much as this many terms of the plain sum.
+const min_stride = 200
+
+// How fast the terms' logarithm falls at the start of the tail. The slope of ln(n!) is close to
+// ln(n + 1/2).
+fn initial_decay(cells: Table) -> F64 {
+  growing = (F64(cells.both) + 0.5) * (F64(cells.neither) + 0.5)
+  shrinking = (F64(cells.first_only) + 0.5) * (F64(cells.second_only) + 0.5)
+  (growing / shrinking).ln()
+}
+
+// How much faster that logarithm falls with each step.
+fn curvature(cells: Table) -> F64 {
+  [cells.both, cells.first_only, cells.second_only, cells.neither].sum(n => 1.0 / (F64(n) + 0.5))
+}
+
+fn summed_tail(cells: Table) -> F64 {
   var term = 1.0, sum = 1.0
   for extra in 0..min(cells.first_only, cells.second_only) {
     term *= F64(cells.first_only - extra) * F64(cells.second_only - extra)
@@ -54,6 +80,23 @@ fn relative_tail(cells: Table) -> F64 {
   }
 
   sum
+}
+
+// With huge cells near independence, the tail can have billions of terms that matter, but they lie
+// on a smooth curve. By the Euler-Maclaurin formula, h times the sum of every hth term is the area
+// under that curve plus h / 2 + h² × decay / 12. So a sum with a long stride gives the one for h
+// = 1.
+fn sampled_tail(cells: Table, stride: Int) -> F64 {
+  ln_first = ln_probability(cells)
+  var term = 1.0, sum = 1.0, extra = 0
+  while term >= negligible {
+    extra += stride
+    term = ln_probability(shifted(cells, extra)).sub(ln_first).high.exp()
+    sum += term
+  }
+
+  h = F64(stride)
+  h * sum - (h - 1.0) / 2.0 - (h * h - 1.0) * initial_decay(cells) / 12.0
 }
 
 // The probability of exactly this table is the product of the factorials of its rows and columns,

@@ -59,3 +59,23 @@ test "small tables match a count of the ways to draw them" (small: SmallTable) {
   either_rounding = [figure.of(exact * (1.0 - 1e-11)), figure.of(exact * (1.0 + 1e-11))]
   expect either_rounding.has(score(small.cells()))
 }
+
+test "tails with billions of terms" {
+  n = 2 * billion * billion
+  expect shown(n + 1, n, n, n - 1) == "0.500000"
+  expect shown(n + 3 * billion, n, n, n) == "0.144422"
+  expect shown(n, n + 3 * billion, n, n) == "0.855578"
+  expect shown(n + 10_000 * billion, n, n, n) == "5.23967e-2714335"
+}
+
+test "a sampled tail agrees with the sum of all its terms" {
+  surplus = each(1, 10_000, 40_000)
+  ratio = each(1, 7, 1000)
+  cells = table_of(2 * billion + surplus, 2 * billion * ratio, 6 * billion, 6 * billion * ratio)
+  expect (sampled_tail(cells, min_stride) / summed_tail(cells) - 1.0).abs() <= 1e-9
+}
+
+test "every table has a probability above 0 and at most 1" (cells: Table) {
+  expect score(cells) != :zero
+  expect score(cells).key() <= figure.of(1.0).key()
+}
