@@ -1,0 +1,72 @@
+// Scores pairs of words, and puts them in order from the strongest partners down.
+import ./contingency { Relation, Table, excess }
+import ./figure { Figure }
+import ./fisher
+import ./likelihood
+
+pub data Pair { first: Str, second: Str, cells: Table }
+
+pub type Measure = likelihood | fisher
+
+pub type Entry {
+  pub readonly pair: Pair,
+  pub readonly relation: Relation,
+  pub readonly likelihood: Figure,
+  pub readonly fisher: Figure,
+}
+  claim (@relation == :attract) == (excess(@pair.cells) > 0)
+  claim (@relation == :avoid) == (excess(@pair.cells) < 0)
+
+pub fn Entry.new(pair: Pair) -> Entry {
+  Entry {
+    pair,
+    relation: pair.cells.relation(),
+    likelihood: likelihood.score(pair.cells),
+    fisher: fisher.score(pair.cells),
+  }
+}
+
+// Returns the rank of the entry at this index of a sorted list. Only partners have one.
+pub fn Entry.rank(self, index: Size) -> Int? {
+  claim result == if excess(@pair.cells) > 0 { some(index + 1) } else { none }
+
+  if @relation == :attract { index + 1 } else { none }
+}
+
+pub fn sort(edit entries: List<Entry>, measure: Measure) {
+  claim is_permutation(entries, old entries)
+
+  // Nothing but a partner is ever above a partner, and never a weaker one.
+  claim every later in 0..entries.size, earlier in 0..later {
+    if excess(entries[later].pair.cells) > 0 {
+      excess(entries[earlier].pair.cells) > 0
+        and is_no_weaker(entries[earlier], entries[later], measure)
+    }
+  }
+
+  entries.sort_with((a, b) => comes_before(a, b, measure))
+}
+
+spec fn is_no_weaker(a: Entry, b: Entry, measure: Measure) -> Bool {
+  match measure {
+    :likelihood => a.likelihood.key() >= b.likelihood.key()
+    :fisher => a.fisher.key() <= b.fisher.key()
+  }
+}
+
+// The list runs from the strongest attraction, through independence, to the strongest avoidance.
+// Scores that agree to six digits tie, and then the other score decides, the joint count, and the
+// words.
+fn comes_before(a: Entry, b: Entry, measure: Measure) -> Bool {
+  if a.relation != b.relation { return Int(a.relation) < Int(b.relation) }
+  if measure == :fisher and a.fisher != b.fisher { return a.fisher.key() < b.fisher.key() }
+  if a.likelihood != b.likelihood {
+    // Log-likelihood grows with avoidance just as it does with attraction.
+    (left, right) = (a.likelihood.key(), b.likelihood.key())
+    return if a.relation == :avoid { left < right } else { left > right }
+  }
+
+  if a.fisher != b.fisher { return a.fisher.key() < b.fisher.key() }
+  if a.pair.cells.both != b.pair.cells.both { return a.pair.cells.both > b.pair.cells.both }
+  (a.pair.first, a.pair.second) < (b.pair.first, b.pair.second)
+}
