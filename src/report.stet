@@ -1,0 +1,72 @@
+// Lays out a sorted list of entries, as aligned columns or as tab-separated values.
+import printf
+import unicode
+import ./ranking { Entry }
+
+pub type Format = table | tsv
+
+table Column     | is_text: Bool {
+  rank           | false
+  first          | true
+  second         | true
+  log_likelihood | false
+  fisher_p       | false
+  relation       | true
+  both           | false
+  first_only     | false
+  second_only    | false
+  neither        | false
+}
+
+fn cell(column: Column, entry: Entry, index: Size) -> Text {
+  match column {
+    :rank => if entry.rank(index) is some(rank) { "{rank}" } else { "-" }
+    :first => printf.replace_control_chars(entry.pair.first)
+    :second => printf.replace_control_chars(entry.pair.second)
+
+    // The sign keeps avoiding words at the bottom even if the reader sorts by this column.
+    :log_likelihood => "{if entry.relation == :avoid { "-" } else { "" }}{entry.likelihood.text()}"
+    :fisher_p => entry.fisher.text()
+    :relation => entry.relation.name
+    :both => "{entry.pair.cells.both}"
+    :first_only => "{entry.pair.cells.first_only}"
+    :second_only => "{entry.pair.cells.second_only}"
+    :neither => "{entry.pair.cells.neither}"
+  }
+}
+
+// There may be millions of entries, so each line is made as it's written, and never stored.
+pub fn write<E>(entries: [Entry], format: Format, add: fn([u8]) fails E) {
+  widths = if format == :table { some(column_widths(entries)) } else { none }
+  add(line(widths, column => column.name))
+  for index, entry in entries { add(line(widths, column => cell(column, entry, index))) }
+}
+
+fn column_widths(entries: [Entry]) -> List<Int> {
+  var widths = Column.all.map(column => Int(column.name.size))
+  for index, entry in entries {
+    for at, column in Column.all {
+      widths[at] = max(widths[at], unicode.display_width(cell(column, entry, index)))
+    }
+  }
+
+  widths
+}
+
+// Pads the cells to these widths, or if there are none, puts tabs between them.
+fn line(widths: List<Int>?, cell_of: fn(Column) -> Text) -> Text {
+  var text = ""
+  for at, column in Column.all {
+    if at > 0 {
+      text.add(if widths is none { "\t" } else { "  " })
+    }
+
+    text.add(match widths {
+      none => cell_of(column)
+      some(all) if column.is_text => unicode.pad_end(cell_of(column), all[at])
+      some(all) => unicode.pad_start(cell_of(column), all[at])
+    })
+  }
+
+  text + "\n"
+}
