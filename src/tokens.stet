@@ -1,0 +1,101 @@
+// Finds the words and the sentence boundaries in a line of text.
+//
+// A missed boundary would pair words from different sentences, while an extra one only loses a few
+// pairings. So wherever it's unclear whether a sentence ends, as after "Dr.", it does.
+import unicode
+
+pub type Token = word(Str) | boundary
+
+// A sentence may go on in the next line, unless this one is blank.
+pub fn scan(line: Str, handle: fn(Token)) {
+  if unicode.trim(line).is_empty() { return handle(:boundary) }
+
+  var rest = line
+  while rest.chars.first() is some(next) {
+    if is_word_char(next) {
+      size = word_size(rest)
+      handle(:word(rest[..size]))
+      rest = rest[size..]
+    } else {
+      if ends_sentence(next) { handle(:boundary) }
+      rest = rest[next.utf8_size()..]
+    }
+  }
+}
+
+// The first and last code points of each range, in turn.
+const terminals: List<Int> =
+  unicode.property_ranges("Sentence_Terminal") else panic("Unicode has this property")
+
+fn ends_sentence(c: Char) -> Bool {
+  match c {
+    '.' | '!' | '?' | '…' | '\u{37e}' => true  // The last is the Greek question mark.
+    '\r' | '\u{b}' | '\u{c}' | '\u{85}' | '\u{2028}' | '\u{2029}' => true  // Other kinds of break.
+    else => Int(c) > 127 and terminals.chunks(2).any(range => range[0] <= Int(c) <= range[1])
+  }
+}
+
+fn is_word_char(c: Char) -> Bool {
+  if Int(c) < 128 { return c is 'a'..='z' | 'A'..='Z' | '0'..='9' }
+  if unicode.is_default_ignorable(c) { return false }
+  unicode.is_letter(c) or unicode.category(c) is :decimal_number | :letter_number
+}
+
+// Accents, and invisible characters such as a soft hyphen, belong to the word that they follow.
+fn extends_word(c: Char) -> Bool {
+  match unicode.category(c) {
+    :nonspacing_mark | :spacing_mark | :enclosing_mark => true
+    :format => c != '\u{200b}'  // A zero-width space is there to separate words.
+    else => false
+  }
+}
+
+// Returns the size in bytes of the word that the text starts with.
+fn word_size(text: Str) -> Size {
+  for (at, c) in unicode.char_indices(text) {
+    if is_word_char(c) or extends_word(c) { continue }
+    if not joins(text[..at], c, text[at + c.utf8_size()..]) { return at }
+  }
+
+  text.size
+}
+
+// Whether a punctuation mark is inside a word, as in "don't", "well-known", "3.14" and "e.g.".
+fn joins(before: Str, mark: Char, after: Str) -> Bool {
+  match mark {
+    '\'' | '’' | '-' | '\u{2010}' | '\u{2011}' => after.chars.first() is some(c) and is_word_char(c)
+    ',' => is_between_digits(before, after)
+    '.' => is_between_digits(before, after) or is_between_initials(before, after)
+    else => false
+  }
+}
+
+fn is_between_digits(before: Str, after: Str) -> Bool {
+  before.bytes.last() is some('0'..='9') and after.bytes.first() is some('0'..='9')
+}
+
+fn is_between_initials(before: Str, after: Str) -> Bool {
+  previous = before.cut_last('.').1 else before
+  (next, some(_)) = after.cut('.') else return false
+  is_one_letter(previous) and is_one_letter(next)
+}
+
+fn is_one_letter(text: Str) -> Bool {
+  text.chars.first() is some(c) and c.utf8_size() == text.size and unicode.is_letter(c)
+}
+
+// Returns the form under which a word is counted, which is the same however it was typed.
+pub fn normalize(word: Str) -> Text {
+  var plain = ""
+  for c in word.chars {
+    match c {
+      '’' => plain.push('\'')
+      '\u{2010}' | '\u{2011}' => plain.push('-')
+      // These are part of Persian and Indic spelling.
+      '\u{200c}' | '\u{200d}' => plain.push_char(c)
+      else => if not unicode.is_default_ignorable(c) { plain.push_char(c) }
+    }
+  }
+
+  unicode.nfc(unicode.lower(plain))
+}

@@ -1,0 +1,49 @@
+// Returns the line's words, with a bar for each boundary.
+fn split(line: Str) -> Text {
+  var parts = List<Text>()
+  scan(line, token => parts.push(if token is :word(word) { normalize(word) } else { "|" }))
+  parts.join(" ")
+}
+
+test "a sentence ends at its mark, whatever follows" {
+  mark = each(".", "!", "?", "…", "。", "？", "।", "؟", "։", "።", "\u{37e}", "\u{2029}", "\r")
+  gap = each("", " ", "” “", ") ")
+  next = each("Rain", "rain")
+  expect split("so heavy{mark}{gap}{next} fell") == "so heavy | rain fell"
+}
+
+test "a blank line is a boundary, and the end of any other line isn't" {
+  expect split(each("", " \t", "\u{a0}")) == "|"
+  expect split("heavy") == "heavy"
+}
+
+test "other punctuation only separates words" {
+  expect split("cold, wet; (very) _heavy_: \"rain\"—and--'wind'")
+    == "cold wet very heavy rain and wind"
+}
+
+test "some marks are inside a word" {
+  expect split("don't well-known 3.14 1,000 dogs' pre- and")
+    == "don't well-known 3.14 1,000 dogs pre and"
+  expect split("in 1999. 20 came") == "in 1999 | 20 came"
+}
+
+test "an abbreviation is one word, and may end its sentence" {
+  expect split("the U.S.A. Heavy rain") == "the u.s.a | heavy rain"
+  expect split("Elm Dr. Heavy rain") == "elm dr | heavy rain"
+  expect split("plan B.I agree.") == "plan b | i agree |"
+}
+
+test "a word is the same however it's typed" {
+  expect split("CAFÉ cafe\u{301} Don’t ex\u{ad}tra") == "café café don't extra"
+  expect split("ΟΔΟΣ Straße हिन्दी") == "οδος straße हिन्दी"
+}
+
+test "a letter that's invisible isn't a word" { expect split("a \u{3164} b") == "a b" }
+
+test "no word is empty, or holds a mark that always ends a sentence" (line: Text) {
+  scan(line, token => if token is :word(word) {
+    expect not normalize(word).is_empty()
+    expect word.chars.all(c => c == '.' or not ends_sentence(c))
+  })
+}
