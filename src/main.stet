@@ -2,7 +2,9 @@
 import cli
 import io
 import system
+import ./corpus { Corpus }
 import ./gathered { Gathered }
+import ./pairings { Window }
 import ./ranking { Entry, Measure, Pair }
 import ./report { Format }
 
@@ -14,8 +16,16 @@ data Options {
 }
 
 type Command =
+  // count the pairs in UTF-8 text, and score them
+  | text(TextOptions)
   // score lines of FIRST SECOND BOTH FIRST_TOTAL SECOND_TOTAL TOTAL
   | counts(CountsOptions)
+
+data TextOptions {
+  files: List<cli.FileOrDash>,  // standard input if there are none
+  window: Window = 1,           // pair each word with the next N in its sentence
+  lines: Bool,                  // end a sentence at the end of every line too
+}
 
 data CountsOptions {
   file: cli.FileOrDash?,  // standard input if there's none
@@ -26,6 +36,7 @@ Options is cli.Cli {
   measure as "--by", format as "--format", command as "COMMAND"
 }
 
+TextOptions is cli.Cli { files as "FILE", window as "-w --window" }
 CountsOptions is cli.Cli { file as "FILE" }
 
 type BadLine { reason: Text }
@@ -40,6 +51,26 @@ fn for_each_line(file: cli.File?, handle: fn(Str) fails BadLine) {
   }) catch BadLine { reason } {
     fail BadInput { source: file?.text() else "standard input", line_number, reason }
   }
+}
+
+fn read_text(options: TextOptions) -> Corpus {
+  var text = Corpus(options.window)
+  files: List<cli.File?> = if options.files.is_empty() {
+    [none]
+  } else {
+    options.files.map(file => file.file())
+  }
+
+  for file in files {
+    for_each_line(file, line => {
+      text.add_line(line)
+      if options.lines { text.end_sentence() }
+    })
+
+    text.end_sentence()
+  }
+
+  text
 }
 
 fn read_counts(options: CountsOptions) -> Gathered {
@@ -59,6 +90,7 @@ fn print_ranking(pairs: [Pair], options: Options) {
 
 fn run(options: Options) {
   match options.command {
+    :text(text_options) => print_ranking(read_text(text_options).pairs(), options)
     :counts(counts_options) => print_ranking(read_counts(counts_options).pairs(), options)
   }
 }

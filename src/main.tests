@@ -24,6 +24,36 @@ test "gathered counts are scored and ranked" with scenarios {
   })
 }
 
+test "text is counted, scored and ranked" with scenarios {
+  with_tool(() => {
+    expect run_command("text --format tsv", input: "Heavy rain. Heavy\nrain! Light wind")
+      == CommandResult {
+        stdout: header
+          + "1\theavy\train\t3.81909\t0.333333\tattract\t2\t0\t0\t1\n"
+          + "2\tlight\twind\t3.81909\t0.333333\tattract\t1\t0\t0\t2\n",
+      }
+
+    expect run_command("text --format tsv", input: "") == CommandResult { stdout: header }
+  })
+}
+
+test "the window can be widened, but not past a sentence" with scenarios {
+  with_tool(() => {
+    expect ranked("text", "a b c. d") == ["1 a b", "2 b c"]
+    expect ranked("text --window 9", "a b c. d") == ["1 a b", "2 b c", "- a c"]
+    expect run_command("text --window 0").exit_code == 2
+  })
+}
+
+test "a sentence ends with its file, and with its line if that's asked for" with scenarios {
+  with_tool(() => {
+    write_file("one", "a b")
+    expect ranked("text one -", "c d") == ["1 a b", "2 c d"]
+    expect ranked("text --lines", "a b\nc d") == ["1 a b", "2 c d"]
+    expect ranked("text", "a b\nc d") == ["1 a b", "2 b c", "3 c d"]
+  })
+}
+
 test "either score can order the list" with scenarios {
   input = "rare pair 1 0 0 99\ncommon pair 120 80 88 112\n"
   with_tool(() => {
