@@ -2,15 +2,21 @@
 import cli
 import io
 import system
+import ./contingency { Count }
 import ./corpus { Corpus }
 import ./gathered { Gathered }
 import ./pairings { Window }
-import ./ranking { Entry, Measure, Pair }
+import ./ranking { Measure, Pair }
 import ./report { Format }
+import ./shortlist { Selection, Shortlist, Top }
+import ./tokens
 
 // Ranks pairs of words by how much more often they appear together than chance predicts.
 data Options {
   measure: Measure = :likelihood,  // the score to rank by
+  top: Top?,                       // show only the first N pairs
+  min_count: Count = 0,            // show only pairs that appear together at least N times
+  word: Text?,                     // show only pairs that have this word
   format: Format = :table,         // aligned columns, or tab-separated values
   command: Command,
 }
@@ -33,7 +39,11 @@ data CountsOptions {
 }
 
 Options is cli.Cli {
-  measure as "--by", format as "--format", command as "COMMAND"
+  measure as "--by",
+  top as "-n --top",
+  word as "--word WORD",
+  format as "--format",
+  command as "COMMAND"
 }
 
 TextOptions is cli.Cli { files as "FILE", window as "-w --window" }
@@ -82,16 +92,22 @@ fn read_counts(options: CountsOptions) -> Gathered {
   counts
 }
 
-fn print_ranking(pairs: [Pair], options: Options) {
-  var entries = pairs.map(pair => Entry(pair))
-  ranking.sort(edit entries, options.measure)
+fn print_ranking(pairs: [Pair], word: Text?, options: Options) {
+  selection = Selection { min_count: options.min_count, word, top: options.top }
+  var chosen = Shortlist(selection, options.measure)
+  for pair in pairs { chosen.offer(pair) }
+  entries = chosen.into_ranking()
   io.with_stdout(add => report.write(entries, options.format, add))
 }
 
 fn run(options: Options) {
   match options.command {
-    :text(text_options) => print_ranking(read_text(text_options).pairs(), options)
-    :counts(counts_options) => print_ranking(read_counts(counts_options).pairs(), options)
+    :text(text_options) => {
+      word = options.word.map(typed => tokens.normalize(typed))
+      print_ranking(read_text(text_options).pairs(), word, options)
+    }
+    :counts(counts_options) =>
+      print_ranking(read_counts(counts_options).pairs(), options.word, options)
   }
 }
 

@@ -62,6 +62,22 @@ test "either score can order the list" with scenarios {
   })
 }
 
+test "choosing which pairs to show doesn't change their scores" with scenarios {
+  input = "Heavy rain. Heavy rain. Light wind."
+  best = header + "1\theavy\train\t3.81909\t0.333333\tattract\t2\t0\t0\t1\n"
+  choice = each("--top 1", "--min-count 2", "--word RAIN")
+  with_tool(() => {
+    expect run_command("text --format tsv {choice}", input: input) == CommandResult { stdout: best }
+  })
+}
+
+test "gathered words keep their spelling" with scenarios {
+  input = "Polish people 2 2 2 9\npolish shoes 1 1 1 9\n"
+  with_tool(() => {
+    expect ranked("counts --word Polish", input) == ["1 Polish people"]
+  })
+}
+
 test "a bad line is named, and nothing is ranked" with scenarios {
   with_tool(() => {
     expect run_command("counts", input: "a b 1 1 1 1\n\na b 1 1 1 1\n") == CommandResult {

@@ -35,16 +35,19 @@ pub fn Entry.rank(self, index: Size) -> Int? {
 
 pub fn sort(edit entries: List<Entry>, measure: Measure) {
   claim is_permutation(entries, old entries)
+  claim is_ranked(entries, measure)
 
-  // Nothing but a partner is ever above a partner, and never a weaker one.
-  claim every later in 0..entries.size, earlier in 0..later {
+  entries.sort_with((a, b) => comes_before(a, b, measure))
+}
+
+// Nothing but a partner is ever above a partner, and never a weaker one.
+pub spec fn is_ranked(entries: [Entry], measure: Measure) -> Bool {
+  every later in 0..entries.size, earlier in 0..later {
     if excess(entries[later].pair.cells) > 0 {
       excess(entries[earlier].pair.cells) > 0
         and is_no_weaker(entries[earlier], entries[later], measure)
     }
   }
-
-  entries.sort_with((a, b) => comes_before(a, b, measure))
 }
 
 spec fn is_no_weaker(a: Entry, b: Entry, measure: Measure) -> Bool {
