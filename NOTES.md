@@ -16,3 +16,20 @@
 4. Words that avoid each other are never ranked as partners, whichever score orders the list.
 5. A stronger partner is never listed below a weaker one.
 6. Counts that can't be true are refused, and never scored.
+
+## Other rules that a user would notice
+- A word is a run of letters and digits. It may have an apostrophe or a hyphen inside it, and a
+  comma or a stop between digits ("1,000", "3.14"). Other punctuation only separates words.
+- Stops between single letters ("U.S.A.", "e.g.") are inside the word, but the last ends the sentence.
+- A form feed, a lone carriage return and Unicode's other line and paragraph separators end a sentence.
+- In text, the ways of typing an accent, an apostrophe or a hyphen count as one, and a soft hyphen is
+  dropped. In counts, words are kept as they're spelled, and `--word` has to match exactly.
+- From text, only pairs that appear together at least once are listed.
+- A line of counts that has tabs is split only at those, so its words may have spaces. Blank lines
+  are skipped. There are no comments or header lines, and a pair that's given twice is refused.
+- Scores that agree to six digits tie. Then the other score decides, then the higher joint count,
+  and then the words, by code point. Tied pairs still get different ranks.
+- Below the partners come the independent pairs, and then the avoiding ones, with the strongest
+  avoidance last. `--top` counts those rows too.
+- A table with an empty row or column scores 0, with a probability of 1.
+- A control character in a word is shown as U+FFFD.
