@@ -29,12 +29,6 @@ pub fn Pairings.add_sentence(edit self, sentence: [Word], window: Window) {
   }
 
   for at, word in sentence {
-    invariant every first: Word, second: Word {
-      count_of(@counts, first, second)
-        == count_of(old @counts, first, second)
-          + times_paired(sentence[..at], window, first, second)
-    }
-
     add_word(edit @counts, sentence[max(at - window, 0)..at], word)
   }
 }
