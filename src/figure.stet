@@ -19,7 +19,29 @@ pub fn of_logarithm(logarithm: Wide) -> Figure {
   if digits == 1_000_000 { :positive(exponent + 1, 100_000) } else { :positive(exponent, digits) }
 }
 
-// Larger figures have larger keys.
+// Whether the number that `a` stands for is less than the one that `b` does. Both are multiplied by
+// the same power of ten, which makes them whole.
+pub spec fn is_less(a: Figure, b: Figure) -> Bool {
+  opaque
+
+  :positive(b_exponent, b_digits) = b else return false
+  :positive(a_exponent, a_digits) = a else return true
+  least = min(a_exponent, b_exponent)
+  a_digits * pow10(a_exponent - least) < b_digits * pow10(b_exponent - least)
+}
+
+// Larger figures have larger keys, and only equal figures have equal keys.
+pub proof fn keys_follow_values(a: Figure, b: Figure) {
+  about is_less(a, b)
+  claim is_less(a, b) == (a.key() < b.key())
+  claim (a == b) == (a.key() == b.key())
+
+  if a is :positive(a_exponent, _) and b is :positive(b_exponent, _) and a_exponent != b_exponent {
+    pow10_grows(1, max(a_exponent, b_exponent) - min(a_exponent, b_exponent))
+  }
+}
+
+// Orders figures without working out their values, which may have quintillions of digits.
 pub fn Figure.key(self) -> (Int, Int) {
   match self {
     :zero => (Int.min_value(), 0)

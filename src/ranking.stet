@@ -16,8 +16,12 @@ pub type Entry {
 }
   claim (@relation == :attract) == (excess(@pair.cells) > 0)
   claim (@relation == :avoid) == (excess(@pair.cells) < 0)
+  claim @likelihood == likelihood.score(@pair.cells)
+  claim @fisher == fisher.score(@pair.cells)
 
 pub fn Entry.new(pair: Pair) -> Entry {
+  claim result.pair == pair
+
   Entry {
     pair,
     relation: pair.cells.relation(),
@@ -52,8 +56,8 @@ pub spec fn is_ranked(entries: [Entry], measure: Measure) -> Bool {
 
 spec fn is_no_weaker(a: Entry, b: Entry, measure: Measure) -> Bool {
   match measure {
-    :likelihood => a.likelihood.key() >= b.likelihood.key()
-    :fisher => a.fisher.key() <= b.fisher.key()
+    :likelihood => not figure.is_less(a.likelihood, b.likelihood)
+    :fisher => not figure.is_less(b.fisher, a.fisher)
   }
 }
 
