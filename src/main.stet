@@ -8,7 +8,7 @@ import ./gathered { Gathered }
 import ./pairings { Window }
 import ./ranking { Measure, Pair }
 import ./report { Format }
-import ./shortlist { Selection, Shortlist, Top }
+import ./shortlist { Selection, Top }
 import ./tokens
 
 // Ranks pairs of words by how much more often they appear together than chance predicts.
@@ -94,9 +94,7 @@ fn read_counts(options: CountsOptions) -> Gathered {
 
 fn print_ranking(pairs: [Pair], word: Text?, options: Options) {
   selection = Selection { min_count: options.min_count, word, top: options.top }
-  var chosen = Shortlist(selection, options.measure)
-  for pair in pairs { chosen.offer(pair) }
-  entries = chosen.into_ranking()
+  entries = shortlist.choose(pairs, selection, options.measure)
   io.with_stdout(add => report.write(entries, options.format, add))
 }
 

@@ -44,14 +44,26 @@ pub fn sort(edit entries: List<Entry>, measure: Measure) {
   entries.sort_with((a, b) => comes_before(a, b, measure))
 }
 
-// Nothing but a partner is ever above a partner, and never a weaker one.
 pub spec fn is_ranked(entries: [Entry], measure: Measure) -> Bool {
   every later in 0..entries.size, earlier in 0..later {
-    if excess(entries[later].pair.cells) > 0 {
-      excess(entries[earlier].pair.cells) > 0
-        and is_no_weaker(entries[earlier], entries[later], measure)
-    }
+    may_be_above(entries[earlier], entries[later], measure)
   }
+}
+
+// Nothing but a partner is ever above a partner, and never a weaker one. Words that avoid each
+// other are never above independent ones either.
+pub spec fn may_be_above(upper: Entry, lower: Entry, measure: Measure) -> Bool {
+  if excess(lower.pair.cells) > 0 {
+    excess(upper.pair.cells) > 0 and is_no_weaker(upper, lower, measure)
+  } else {
+    excess(lower.pair.cells) < 0 or excess(upper.pair.cells) >= 0
+  }
+}
+
+// If `b` may be above `c`, so may anything that may be above `b`.
+pub proof fn above_is_transitive(a: Entry, b: Entry, c: Entry, measure: Measure) {
+  require may_be_above(a, b, measure), may_be_above(b, c, measure)
+  claim may_be_above(a, c, measure)
 }
 
 spec fn is_no_weaker(a: Entry, b: Entry, measure: Measure) -> Bool {
