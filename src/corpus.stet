@@ -33,23 +33,19 @@ pub fn Corpus.end_sentence(edit self) {
   @sentence.clear()
 }
 
-// The totals count pairings and not words, since a word near the edge of its sentence is in fewer
-// pairings than one in the middle.
 pub fn Corpus.pairs(self) -> List<Pair> {
   var words = List<Str>()
   for word, _ in @vocabulary { words.push(word) }
 
-  var as_first = List.filled(words.size, 0), as_second = List.filled(words.size, 0), total = 0
-  for (first, second), both in @pairings.counts {
-    as_first[first] += both
-    as_second[second] += both
-    total += both
-  }
-
+  totals = @pairings.totals(words.size)
   var pairs = List<Pair>()
   for (first, second), both in @pairings.counts {
-    cells = contingency.from_totals(both, as_first[first], as_second[second], total)
-      else panic("the totals were added up from the counts")
+    cells = contingency.from_totals(
+      both,
+      totals.as_first[first],
+      totals.as_second[second],
+      totals.all,
+    ) else panic("the totals were added up from the counts")
     pairs.push(Pair { first: words[first], second: words[second], cells })
   }
 

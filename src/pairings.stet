@@ -6,15 +6,35 @@
 pub type Word = u32
 pub type Window = Int where it >= 1, "has to be at least 1"
 
-pub type Pairings { pub readonly counts: Map<(Word, Word), Int> }
+pub type Pairings {
+  pub readonly counts: Map<(Word, Word), Int>,
+  pub readonly found: ProofOnly<List<(Word, Word)>>,  // Every pairing so far, with its repeats.
+}
+  claim every first: Word, second: Word {
+    count_of(@counts, first, second) == @found.count_of((first, second))
+  }
+  claim every _, both in @counts { both > 0 }
+  claim every word: Word {
+    sum_as_first(@counts.entry_list(), word) == times_first(@found, word)
+  }
+  claim every word: Word {
+    sum_as_second(@counts.entry_list(), word) == times_second(@found, word)
+  }
+  claim @counts.entry_list().sum(entry => entry.value) == @found.size
+
+// The totals count pairings and not words, since a word near the edge of its sentence is in fewer
+// pairings than one in the middle.
+pub data Totals { as_first: List<Int>, as_second: List<Int>, all: Int }
 
 pub fn Pairings.new() -> Pairings {
-  claim result.counts.is_empty()
+  claim result.counts.is_empty() and result.found.is_empty()
 
-  Pairings { counts: Map() }
+  Pairings { counts: Map(), found: proof_only([]) }
 }
 
 pub fn Pairings.add_sentence(edit self, sentence: [Word], window: Window) {
+  claim @found == old @found + in_sentence(sentence, window)
+
   // Each pairing in this sentence is counted once, and nothing else is.
   claim every first: Word, second: Word {
     count_of(@counts, first, second)
@@ -29,18 +49,86 @@ pub fn Pairings.add_sentence(edit self, sentence: [Word], window: Window) {
   }
 
   for at, word in sentence {
-    add_word(edit @counts, sentence[max(at - window, 0)..at], word)
+    invariant @found == old @found + in_sentence(sentence[..at], window)
+
+    @add_word(sentence[max(at - window, 0)..at], word)
   }
 }
 
-fn add_word(edit counts: Map<(Word, Word), Int>, preceding: [Word], word: Word) {
+fn Pairings.add_word(edit self, preceding: [Word], word: Word) {
+  claim @found == old @found + preceding.map(earlier => (earlier, word))
   claim every first: Word, second: Word {
-    count_of(counts, first, second)
-      == count_of(old counts, first, second)
+    count_of(@counts, first, second)
+      == count_of(old @counts, first, second)
         + if second == word { preceding.count(each => each == first) } else { 0 }
   }
 
-  for earlier in preceding { counts.get_or_insert((earlier, word), 0) += 1 }
+  for earlier in preceding { @add(earlier, word) }
+}
+
+fn Pairings.add(edit self, first: Word, second: Word) {
+  claim @found == old @found + [(first, second)]
+
+  @counts.get_or_insert((first, second), 0) += 1
+  @found = proof_only(@found + [(first, second)])
+}
+
+// Every word's number has to be below `word_count`.
+pub fn Pairings.totals(self, word_count: Size) -> Totals {
+  claim result.all == @found.size
+  claim result.as_first.size == word_count and result.as_second.size == word_count
+  claim every word: Word {
+    if word < word_count {
+      result.as_first[word] == times_first(@found, word)
+        and result.as_second[word] == times_second(@found, word)
+    }
+  }
+
+  var as_first = List.filled(word_count, 0), as_second = List.filled(word_count, 0), all = 0
+  spec var done = 0
+  for (first, second), both in @counts {
+    spec added = @counts.entry_list()[..done]
+
+    invariant 0 <= done <= @counts.size and done + _rest.size() == @counts.size
+    invariant as_first.size == word_count and as_second.size == word_count
+    invariant all == added.sum(entry => entry.value)
+    invariant every word: Word {
+      if word < word_count {
+        as_first[word] == sum_as_first(added, word)
+          and as_second[word] == sum_as_second(added, word)
+      }
+    }
+
+    spec done += 1
+    as_first[first] += both
+    as_second[second] += both
+    all += both
+  }
+
+  Totals { as_first, as_second, all }
+}
+
+// Lists the pairings in a sentence, whether its words are numbered or spelled out.
+pub spec fn in_sentence<W: Exact>(sentence: [W], window: Window) -> [(W, W)] {
+  last = sentence.last() else return []
+  before = sentence[..sentence.size - 1]
+  in_sentence(before, window) + before[max(before.size - window, 0)..].map(word => (word, last))
+}
+
+pub spec fn times_first(found: [(Word, Word)], word: Word) -> Int {
+  found.count(pairing => pairing.0 == word)
+}
+
+pub spec fn times_second(found: [(Word, Word)], word: Word) -> Int {
+  found.count(pairing => pairing.1 == word)
+}
+
+spec fn sum_as_first(entries: [MapEntry<(Word, Word), Int>], word: Word) -> Int {
+  entries.sum(entry => if entry.key.0 == word { entry.value } else { 0 })
+}
+
+spec fn sum_as_second(entries: [MapEntry<(Word, Word), Int>], word: Word) -> Int {
+  entries.sum(entry => if entry.key.1 == word { entry.value } else { 0 })
 }
 
 spec fn count_of(counts: Map<(Word, Word), Int>, first: Word, second: Word) -> Int {
