@@ -1,36 +1,67 @@
 // Reads text a line at a time, and builds a table for each pair of words that it has.
 import ./contingency
-import ./pairings { Pairings, Window, Word }
+import ./pairings { Pairings, Window, Word, in_sentence }
 import ./ranking { Pair }
-import ./tokens
+import ./tokens { Token }
+
+part proofs/corpus
 
 pub type Corpus {
-  window: Window,
+  pub readonly window: Window,
   vocabulary: Map<Text, Word> = Map(),  // A word's number is its position here.
   sentence: List<Word> = [],            // The words since the last boundary.
   pairings: Pairings = Pairings(),
+
+  // All the text so far, with its words in their normal form.
+  pub readonly history: ProofOnly<List<Token>> = proof_only([]),
+}
+  claim every at, entry in @vocabulary.entry_list() { entry.value == at }
+  claim numbers_words(@vocabulary, open_sentence(@history), @sentence)
+  claim numbers_pairings(@vocabulary, pairings_in(@history, @window), @pairings.found)
+
+pub fn Corpus.new(window: Window) -> Corpus {
+  claim result.window == window and result.history.is_empty()
+
+  Corpus { window }
 }
 
-pub fn Corpus.new(window: Window) -> Corpus { Corpus { window } }
+pub fn Corpus.add_line(edit self, line: Str) { tokens.scan(line, token => @add(token)) }
 
-pub fn Corpus.add_line(edit self, line: Str) {
-  tokens.scan(line, token => match token {
+fn Corpus.add(edit self, token: Token) {
+  claim @window == old @window
+  claim @history
+    == old @history
+      + [if token is :word(spelling) { :word(tokens.normalize(spelling)) } else { :boundary }]
+
+  match token {
     :word(spelling) => @add_word(tokens.normalize(spelling))
     :boundary => @end_sentence()
-  })
+  }
 }
 
 fn Corpus.add_word(edit self, word: Str) {
+  claim @window == old @window and @history == old @history + [:word(word)]
+
   next_number = Word(@vocabulary.size)
   @sentence.push(@vocabulary.get_or_insert(word, next_number))
+  @history = proof_only(@history + [:word(word)])
+  prove @history[..@history.size - 1] == old @history
+  prove pairings_in(@history, @window) == pairings_in(old @history, @window)
+  prove open_sentence(@history) == open_sentence(old @history) + [word]
 }
 
 // A sentence isn't counted until it ends, so call this at the end of each file too.
 pub fn Corpus.end_sentence(edit self) {
+  claim @window == old @window and @history == old @history + [:boundary]
   claim @sentence.is_empty()
 
+  proof numbering_keeps_pairings(@vocabulary, open_sentence(@history), @sentence, @window)
   @pairings.add_sentence(@sentence, @window)
   @sentence.clear()
+  @history = proof_only(@history + [:boundary])
+  prove @history[..@history.size - 1] == old @history
+  prove pairings_in(@history, @window)
+    == pairings_in(old @history, @window) + in_sentence(open_sentence(old @history), @window)
 }
 
 pub fn Corpus.pairs(self) -> List<Pair> {
@@ -50,4 +81,18 @@ pub fn Corpus.pairs(self) -> List<Pair> {
   }
 
   pairs
+}
+
+// Lists the pairings in each sentence that has ended.
+pub spec fn pairings_in(text: [Token], window: Window) -> [(Str, Str)] {
+  last = text.last() else return []
+  before = text[..text.size - 1]
+  pairings_in(before, window)
+    + if last is :boundary { in_sentence(open_sentence(before), window) } else { [] }
+}
+
+// The words after the last boundary.
+spec fn open_sentence(text: [Token]) -> [Str] {
+  some(:word(word)) = text.last() else return []
+  open_sentence(text[..text.size - 1]) + [word]
 }
