@@ -65,22 +65,73 @@ pub fn Corpus.end_sentence(edit self) {
 }
 
 pub fn Corpus.pairs(self) -> List<Pair> {
+  // Each table sorts all the pairings in the text into its four cells.
+  claim every pair in result { sorts_pairings(pair, pairings_in(@history, @window)) }
+
+  // Words that are paired are listed just once, and no others are.
+  claim every first: Str, second: Str {
+    pairings_in(@history, @window).has((first, second))
+      == any pair in result { pair.first == first and pair.second == second }
+  }
+
+  claim every later in 0..result.size, earlier in 0..later {
+    result[earlier].first != result[later].first or result[earlier].second != result[later].second
+  }
+
   var words = List<Str>()
   for word, _ in @vocabulary { words.push(word) }
+  prove words.size == @vocabulary.size
+  prove every at in 0..words.size { words[at] == @vocabulary.entry_list()[at].key }
+  prove is_inverse(words, @vocabulary)
+  spec spelled = pairings_in(@history, @window)
+  spec entries = @pairings.counts.entry_list()
 
   totals = @pairings.totals(words.size)
   var pairs = List<Pair>()
   for (first, second), both in @pairings.counts {
+    invariant pairs.size + _rest.size() == entries.size
+    invariant every at, pair in pairs {
+      @vocabulary.get(pair.first) == entries[at].key.0
+        and @vocabulary.get(pair.second) == entries[at].key.1
+    }
+
+    invariant every pair in pairs { sorts_pairings(pair, spelled) and pair.cells.both > 0 }
+
     cells = contingency.from_totals(
       both,
       totals.as_first[first],
       totals.as_second[second],
       totals.all,
     ) else panic("the totals were added up from the counts")
+    proof numbering_keeps_counts(
+      @vocabulary,
+      spelled,
+      @pairings.found,
+      words[first],
+      words[second],
+      first,
+      second,
+    )
+    proof cells_from_totals(spelled, words[first], words[second])
     pairs.push(Pair { first: words[first], second: words[second], cells })
   }
 
+  prove every at in 0..spelled.size {
+    any pair in pairs { pair.first == spelled[at].0 and pair.second == spelled[at].1 }
+  } by {
+    spec key = @pairings.found[at]
+    prove @pairings.found.count_of((key.0, key.1)) > 0
+    prove @pairings.counts.has(key)
+  }
+
   pairs
+}
+
+spec fn sorts_pairings(pair: Pair, all: [(Str, Str)]) -> Bool {
+  pair.cells.both == all.count(((a, b)) => a == pair.first and b == pair.second)
+    and pair.cells.first_only == all.count(((a, b)) => a == pair.first and b != pair.second)
+    and pair.cells.second_only == all.count(((a, b)) => a != pair.first and b == pair.second)
+    and pair.cells.neither == all.count(((a, b)) => a != pair.first and b != pair.second)
 }
 
 // Lists the pairings in each sentence that has ended.

@@ -30,3 +30,51 @@ proof fn numbering_keeps_pairings(
     numbering_keeps_pairings(vocabulary, words[..words.size - 1], numbers[..words.size - 1], window)
   }
 }
+
+spec fn is_inverse(words: [Str], vocabulary: Map<Text, Word>) -> Bool {
+  (every at, word in words { vocabulary.get(word) is some(number) and number == at })
+    and every word, number in vocabulary { number < words.size and words[number] == word }
+}
+
+proof fn numbering_keeps_counts(
+  vocabulary: Map<Text, Word>,
+  spelled: [(Str, Str)],
+  numbered: [(Word, Word)],
+  first: Str,
+  second: Str,
+  first_number: Word,
+  second_number: Word,
+) {
+  require every at, entry in vocabulary.entry_list() { entry.value == at }
+  require numbers_pairings(vocabulary, spelled, numbered)
+  require vocabulary.get(first) == first_number, vocabulary.get(second) == second_number
+  claim numbered.count_of((first_number, second_number))
+    == spelled.count(((a, b)) => a == first and b == second)
+  claim pairings.times_first(numbered, first_number) == spelled.count(((a, _)) => a == first)
+  claim pairings.times_second(numbered, second_number) == spelled.count(((_, b)) => b == second)
+
+  if spelled.size > 0 {
+    rest = spelled.size - 1
+    numbering_keeps_counts(
+      vocabulary,
+      spelled[..rest],
+      numbered[..rest],
+      first,
+      second,
+      first_number,
+      second_number,
+    )
+    prove (spelled[rest].0 == first) == (numbered[rest].0 == first_number)
+    prove (spelled[rest].1 == second) == (numbered[rest].1 == second_number)
+  }
+}
+
+proof fn cells_from_totals(all: [(Str, Str)], first: Str, second: Str) {
+  spec both = all.count(((a, b)) => a == first and b == second)
+  spec first_only = all.count(((a, b)) => a == first and b != second)
+  spec second_only = all.count(((a, b)) => a != first and b == second)
+  spec neither = all.count(((a, b)) => a != first and b != second)
+  claim both + first_only == all.count(((a, _)) => a == first)
+  claim both + second_only == all.count(((_, b)) => b == second)
+  claim both + first_only + second_only + neither == all.size
+}
