@@ -65,15 +65,20 @@ pub fn Corpus.end_sentence(edit self) {
 }
 
 pub fn Corpus.pairs(self) -> List<Pair> {
+  proved require is_between_sentences(@history)
+
   // Each table sorts all the pairings in the text into its four cells.
   claim every pair in result { sorts_pairings(pair, pairings_in(@history, @window)) }
 
-  // Words that are paired are listed just once, and no others are.
+  // Two words are listed if they meet in a window that has no boundary in it, and only then.
   claim every first: Str, second: Str {
-    pairings_in(@history, @window).has((first, second))
+    meet(@history, @window, first, second)
       == any pair in result { pair.first == first and pair.second == second }
+  } by {
+    pairings_are_meetings(@history, @window, first, second)
   }
 
+  // No pair is listed twice.
   claim every later in 0..result.size, earlier in 0..later {
     result[earlier].first != result[later].first or result[earlier].second != result[later].second
   }
@@ -125,6 +130,21 @@ pub fn Corpus.pairs(self) -> List<Pair> {
   }
 
   pairs
+}
+
+pub spec fn is_between_sentences(text: [Token]) -> Bool { text.last() is none | some(:boundary) }
+
+// This is the spec's rule as it's worded, by the words' positions in the whole text.
+spec fn meet(text: [Token], window: Window, first: Str, second: Str) -> Bool {
+  any end in 0..text.size, start in 0..end {
+    text[start] == :word(first)
+      and text[end] == :word(second)
+      and is_in_reach(text, window, start, end)
+  }
+}
+
+spec fn is_in_reach(text: [Token], window: Window, start: Int, end: Int) -> Bool {
+  end - start <= window and every at in start..end { text.get(at) is some(:word(_)) }
 }
 
 spec fn sorts_pairings(pair: Pair, all: [(Str, Str)]) -> Bool {

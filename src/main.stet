@@ -64,6 +64,10 @@ fn for_each_line(file: cli.File?, handle: fn(Str) fails BadLine) {
 }
 
 fn read_text(options: TextOptions) -> Corpus {
+  claim if succeeds {
+    result.window == options.window and corpus.is_between_sentences(result.history)
+  }
+
   var text = Corpus(options.window)
   files: List<cli.File?> = if options.files.is_empty() {
     [none]
@@ -72,6 +76,9 @@ fn read_text(options: TextOptions) -> Corpus {
   }
 
   for file in files {
+    // No sentence runs on from one file into the next.
+    invariant corpus.is_between_sentences(text.history)
+
     for_each_line(file, line => {
       text.add_line(line)
       if options.lines { text.end_sentence() }

@@ -78,3 +78,80 @@ proof fn cells_from_totals(all: [(Str, Str)], first: Str, second: Str) {
   claim both + second_only == all.count(((_, b)) => b == second)
   claim both + first_only + second_only + neither == all.size
 }
+
+proof fn pairings_are_meetings(text: [Token], window: Window, first: Str, second: Str) {
+  require is_between_sentences(text)
+  claim pairings_in(text, window).has((first, second)) == meet(text, window, first, second)
+
+  pairings_so_far_are_meetings(text, window, first, second)
+}
+
+// For the induction, the sentence that's still open has to count too.
+spec fn pairings_so_far(text: [Token], window: Window) -> [(Str, Str)] {
+  pairings_in(text, window) + in_sentence(open_sentence(text), window)
+}
+
+proof fn pairings_so_far_are_meetings(text: [Token], window: Window, first: Str, second: Str) {
+  claim pairings_so_far(text, window).has((first, second)) == meet(text, window, first, second)
+
+  last = text.last() else return
+  end = text.size - 1
+  before = text[..end]
+  pairings_so_far_are_meetings(before, window, first, second)
+  meetings_grow(text, window, first, second)
+  if last is :word(word) {
+    sentence = open_sentence(before)
+    nearby = sentence[max(sentence.size - window, 0)..]
+    prove open_sentence(text) == sentence + [word]
+    prove (sentence + [word])[..sentence.size] == sentence
+    prove in_sentence(sentence + [word], window)
+      == in_sentence(sentence, window) + nearby.map(each => (each, word))
+    prove nearby.map(each => (each, word)).has((first, second))
+      == (word == second and nearby.has(first))
+    reach_is_open_sentence(before, window, first)
+    prove pairings_in(text, window) == pairings_in(before, window)
+  } else {
+    prove pairings_so_far(text, window) == pairings_so_far(before, window)
+  }
+}
+
+// Whether `first` is in reach of the word that comes next.
+spec fn reaches_end(text: [Token], window: Window, first: Str) -> Bool {
+  any start in 0..text.size {
+    text[start] == :word(first) and is_in_reach(text, window, start, text.size)
+  }
+}
+
+proof fn meetings_grow(text: [Token], window: Window, first: Str, second: Str) {
+  require text.size > 0
+
+  spec before = text[..text.size - 1]
+  claim meet(text, window, first, second)
+    == (meet(before, window, first, second)
+      or (text[before.size] == :word(second) and reaches_end(before, window, first)))
+
+  prove every end in 0..text.size, start in 0..end {
+    is_in_reach(text, window, start, end) == is_in_reach(before, window, start, end)
+  }
+}
+
+proof fn reach_is_open_sentence(text: [Token], window: Window, first: Str) {
+  spec sentence = open_sentence(text)
+  claim sentence[max(sentence.size - window, 0)..].has(first) == reaches_end(text, window, first)
+
+  open_sentence_is_suffix(text)
+  opening = text.size - sentence.size
+  prove every start in 0..text.size {
+    is_in_reach(text, window, start, text.size)
+      == (start >= opening and text.size - start <= window)
+  }
+}
+
+proof fn open_sentence_is_suffix(text: [Token]) {
+  spec sentence = open_sentence(text)
+  spec opening = text.size - sentence.size
+  claim opening >= 0 and is_between_sentences(text[..opening])
+  claim every at in opening..text.size { text[at] == :word(sentence[at - opening]) }
+
+  if text.size > 0 { open_sentence_is_suffix(text[..text.size - 1]) }
+}
