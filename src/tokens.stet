@@ -8,19 +8,31 @@ pub type Token = word(Str) | boundary
 
 // A sentence may go on in the next line, unless this one is blank.
 pub fn scan(line: Str, handle: fn(Token)) {
-  if unicode.trim(line).is_empty() { return handle(:boundary) }
+  if looks_blank(line) { return handle(:boundary) }
 
-  var rest = line
+  var rest = line, clause = line
   while rest.chars.first() is some(next) {
     if is_word_char(next) {
       size = word_size(rest)
       handle(:word(rest[..size]))
       rest = rest[size..]
     } else {
-      if ends_sentence(next) { handle(:boundary) }
+      // The Greek question mark is nearly always typed as a semicolon.
+      is_question = next == ';' and has_greek(clause[..clause.size - rest.size])
+      is_end = is_question or ends_sentence(next)
+      if is_end { handle(:boundary) }
       rest = rest[next.utf8_size()..]
+      if is_end or next == ';' { clause = rest }
     }
   }
+}
+
+fn looks_blank(line: Str) -> Bool {
+  unicode.trim_where(line, c => c.is_space() or unicode.is_default_ignorable(c)).is_empty()
+}
+
+fn has_greek(text: Str) -> Bool {
+  not text.is_ascii() and text.chars.any(c => unicode.script(c) == :greek)
 }
 
 // The first and last code points of each range, in turn.
@@ -31,6 +43,10 @@ fn ends_sentence(c: Char) -> Bool {
   match c {
     '.' | '!' | '?' | '…' | '\u{37e}' => true  // The last is the Greek question mark.
     '\r' | '\u{b}' | '\u{c}' | '\u{85}' | '\u{2028}' | '\u{2029}' => true  // Other kinds of break.
+
+    // Unicode doesn't list these, nor the ellipsis above.
+    '‥' | '⋯' | '︙' | '❓'..='❕' | '❗' => true
+    '\u{5c3}' | '\u{e5a}' | '\u{e5b}' | '\u{f0d}'..='\u{f12}' => true  // Hebrew, Thai and Tibetan.
     else => Int(c) > 127 and terminals.chunks(2).any(range => range[0] <= Int(c) <= range[1])
   }
 }

@@ -12,8 +12,20 @@ test "a sentence ends at its mark, whatever follows" {
   expect split("so heavy{mark}{gap}{next} fell") == "so heavy | rain fell"
 }
 
+test "so it does at the marks that Unicode doesn't list" {
+  mark = each("‥", "⋯", "︙", "❓", "❔", "❕", "❗", "\u{5c3}", "๚", "๛", "།", "༎", "༒")
+  expect split("so heavy{mark} Rain fell") == "so heavy | rain fell"
+}
+
+test "a semicolon ends a question in Greek, and nothing in English" {
+  expect split("Τι κάνεις; Καλά") == "τι κάνεις | καλά"
+  expect split("Ήρθε το «1999» ; Ναι") == "ήρθε το 1999 | ναι"
+  expect split("Ναι. It rained; we left") == "ναι | it rained we left"
+  expect split("Τι; It rained; we left") == "τι | it rained we left"
+}
+
 test "a blank line is a boundary, and the end of any other line isn't" {
-  expect split(each("", " \t", "\u{a0}")) == "|"
+  expect split(each("", " \t", "\u{a0}", "\u{3000}", "\u{200b}", " \u{feff} ")) == "|"
   expect split("heavy") == "heavy"
 }
 
