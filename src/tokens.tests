@@ -59,3 +59,45 @@ test "no word is empty, or holds a mark that always ends a sentence" (line: Text
     expect word.chars.all(c => c == '.' or not ends_sentence(c))
   })
 }
+
+test "every character that Unicode calls a sentence terminal is a boundary" {
+  ranges = unicode.property_ranges("Sentence_Terminal") else panic("Unicode has this property")
+  expect ranges.size > 100
+  for range in ranges.chunks(2) {
+    for code in range[0]..=range[1] {
+      mark = Char.of(u32(code)) else panic("it's a character")
+      expect split("so heavy{mark}rain fell") == "so heavy | rain fell"
+    }
+  }
+}
+
+// Which marks are inside a word depends on their neighbors, so this tries all the short lines.
+const alphabet: List<Text> = ["a", "1", ".", "!", "-", " "]
+
+// Whether the stop is in a number, or has a lone letter on each side and then another stop.
+fn is_inner_stop(line: Str, at: Int) -> Bool {
+  (before, after) = (line[..at], line[at + 1..])
+  if before.ends_with("1") and after.starts_with("1") { return true }
+  before.ends_with("a")
+    and after.starts_with("a.")
+    and not ["aa", "1a", "a-a", "1-a"].any(ending => before.ends_with(ending))
+}
+
+test "no letter, digit or sentence's end is lost from any short line" {
+  for number in 0..alphabet.size.pow(6) {
+    line =
+      List.filled_by(6, at => alphabet[number / alphabet.size.pow(at) % alphabet.size]).join("")
+    var expected = "", found = ""
+    for at, byte in line.bytes {
+      if byte is 'a' | '1' { expected.push(byte) }
+      if byte == '!' or (byte == '.' and not is_inner_stop(line, at)) { expected.push('|') }
+    }
+
+    scan(line, token => match token {
+      :word(word) => found.add(word.replace(".", "").replace("-", ""))
+      :boundary => found.push('|')
+    })
+
+    expect (line, found) == (line, if line.is_blank() { "|" } else { expected })
+  }
+}
