@@ -31,6 +31,21 @@ pub type Gathered { layout: Layout, tables: Map<(Text, Text), Table> }
 pub fn Gathered.new(layout: Layout) -> Gathered { Gathered { layout, tables: Map() } }
 
 pub fn Gathered.add_line(edit self, line: Str) {
+  // A line is accepted if it's blank, or gives a possible table to a pair that has none yet.
+  claim succeeds == (line.is_blank() or any cells: Table { gives(old self, fields(line), cells) })
+
+  // That table is added, and nothing else changes.
+  claim @layout == old @layout
+  claim if fails or line.is_blank() {
+    identical(@tables, old @tables)
+  } else {
+    @tables.entry_list().last() is some(added)
+      and @tables.entry_list() == (old @tables).entry_list() + [added]
+      and gives(old self, fields(line), added.value)
+      and added.key.0 == fields(line)[0]
+      and added.key.1 == fields(line)[1]
+  }
+
   if line.is_blank() { return }
   [first, second, a, b, c, d] = fields(line) else fail Problem.wrong_columns(@layout)
   if first.is_empty() or second.is_empty() { fail Problem.wrong_columns(@layout) }
@@ -40,7 +55,39 @@ pub fn Gathered.add_line(edit self, line: Str) {
   @tables[words] = cells
 }
 
+spec fn gives(before: Gathered, columns: [Str], cells: Table) -> Bool {
+  [first, second, a, b, c, d] = columns else return false
+  numbers = match before.layout {
+    :totals => (
+      cells.both,
+      cells.both + cells.first_only,
+      cells.both + cells.second_only,
+      cells.both + cells.first_only + cells.second_only + cells.neither,
+    )
+    :cells => (cells.both, cells.first_only, cells.second_only, cells.neither)
+  }
+
+  first.size > 0
+    and second.size > 0
+    and not before.tables.has((first, second))
+    and spells(a, numbers.0)
+    and spells(b, numbers.1)
+    and spells(c, numbers.2)
+    and spells(d, numbers.3)
+}
+
+spec fn spells(field: Str, number: Int) -> Bool {
+  field.size > 0
+    and (every c in field.bytes { '0' <= c <= '9' })
+    and value_of_digits(field, 10) == number
+}
+
 pub fn Gathered.pairs(self) -> List<Pair> {
+  claim result.size == @tables.size
+  claim every at, entry in @tables.entry_list() {
+    result[at] == Pair { first: entry.key.0, second: entry.key.1, cells: entry.value }
+  }
+
   var pairs = List<Pair>()
   for (first, second), cells in @tables { pairs.push(Pair { first, second, cells }) }
   pairs
@@ -57,6 +104,12 @@ fn fields(line: Str) -> List<Str> {
 }
 
 fn count(field: Str) -> Count {
+  claim if succeeds {
+    spells(field, result)
+  } else {
+    every number: Count { not spells(field, number) }
+  }
+
   number = field.to_u64() else fail Problem.not_a_count(field)
   Count.of(number) else fail Problem.not_a_count(field)
 }
