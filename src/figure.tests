@@ -29,3 +29,10 @@ test "a number with six digits is kept as it is" (digits: Digits, exponent: Expo
 test "keys follow the numbers' order" (a: u32, b: u32) {
   expect of(F64(min(a, b)) / 1000.0).key() <= of(F64(max(a, b)) / 1000.0).key()
 }
+
+type NearExponent = Int where -8 <= it <= 8
+
+test "the text reads back as the same number" (digits: Digits, exponent: NearExponent) {
+  expect Figure.positive(exponent, digits).text().to_float()
+    == F64.from_decimal(digits, exponent - 5)
+}

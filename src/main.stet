@@ -100,6 +100,8 @@ fn read_counts(options: CountsOptions) -> Gathered {
 }
 
 fn print_ranking(pairs: [Pair], word: Text?, options: Options) {
+  claim before report.write(listed, _, _) { ranking.is_ranked(listed, options.measure) }
+
   selection = Selection { min_count: options.min_count, word, top: options.top }
   entries = shortlist.choose(pairs, selection, options.measure)
   io.with_stdout(add => report.write(entries, options.format, add))

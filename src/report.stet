@@ -1,6 +1,7 @@
 // Lays out a sorted list of entries, as aligned columns or as tab-separated values.
 import printf
 import unicode
+import ./contingency { excess }
 import ./ranking { Entry }
 
 pub type Format = table | tsv
@@ -19,6 +20,13 @@ table Column     | is_text: Bool {
 }
 
 fn cell(column: Column, entry: Entry, index: Size) -> Text {
+  // Only partners are shown with a rank, and words that avoid each other get a minus sign.
+  claim if column == :rank {
+    result == if excess(entry.pair.cells) > 0 { signed_decimal(index + 1) } else { "-" }
+  }
+
+  claim if column == :log_likelihood { result.starts_with("-") == (excess(entry.pair.cells) < 0) }
+
   match column {
     :rank => if entry.rank(index) is some(rank) { "{rank}" } else { "-" }
     :first => printf.replace_control_chars(entry.pair.first)
