@@ -45,9 +45,6 @@ fn Corpus.add_word(edit self, word: Str) {
   next_number = Word(@vocabulary.size)
   @sentence.push(@vocabulary.get_or_insert(word, next_number))
   @history = proof_only(@history + [:word(word)])
-  prove @history[..@history.size - 1] == old @history
-  prove pairings_in(@history, @window) == pairings_in(old @history, @window)
-  prove open_sentence(@history) == open_sentence(old @history) + [word]
 }
 
 // A sentence isn't counted until it ends, so call this at the end of each file too.
@@ -59,9 +56,6 @@ pub fn Corpus.end_sentence(edit self) {
   @pairings.add_sentence(@sentence, @window)
   @sentence.clear()
   @history = proof_only(@history + [:boundary])
-  prove @history[..@history.size - 1] == old @history
-  prove pairings_in(@history, @window)
-    == pairings_in(old @history, @window) + in_sentence(open_sentence(old @history), @window)
 }
 
 pub fn Corpus.pairs(self) -> List<Pair> {

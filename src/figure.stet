@@ -36,6 +36,7 @@ pub proof fn keys_follow_values(a: Figure, b: Figure) {
   claim is_less(a, b) == (a.key() < b.key())
   claim (a == b) == (a.key() == b.key())
 
+  // A larger exponent is worth a factor of ten or more, which no six digits can make up.
   if a is :positive(a_exponent, _) and b is :positive(b_exponent, _) and a_exponent != b_exponent {
     pow10_grows(1, max(a_exponent, b_exponent) - min(a_exponent, b_exponent))
   }

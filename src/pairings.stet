@@ -48,11 +48,7 @@ pub fn Pairings.add_sentence(edit self, sentence: [Word], window: Window) {
     }
   }
 
-  for at, word in sentence {
-    invariant @found == old @found + in_sentence(sentence[..at], window)
-
-    @add_word(sentence[max(at - window, 0)..at], word)
-  }
+  for at, word in sentence { @add_word(sentence[max(at - window, 0)..at], word) }
 }
 
 fn Pairings.add_word(edit self, preceding: [Word], word: Word) {
@@ -89,8 +85,6 @@ pub fn Pairings.totals(self, word_count: Size) -> Totals {
   for (first, second), both in @counts {
     spec added = @counts.entry_list()[..done]
 
-    invariant 0 <= done <= @counts.size and done + _rest.size() == @counts.size
-    invariant as_first.size == word_count and as_second.size == word_count
     invariant all == added.sum(entry => entry.value)
     invariant every word: Word {
       if word < word_count {

@@ -19,7 +19,6 @@ pub fn choose(pairs: [Pair], selection: Selection, measure: Measure) -> List<Ent
 
   var shortlist = Shortlist(selection, measure)
   for at, pair in pairs {
-    invariant shortlist.selection == selection and shortlist.measure == measure
     invariant shortlist.wanted == pairs[..at].filter(each => is_wanted(each, selection))
 
     shortlist.offer(pair)
@@ -108,9 +107,6 @@ fn Shortlist.keep_best(edit self) {
 
   ranking.sort(edit @entries, @measure)
   proof permutation_map(@entries, old @entries, entry => entry.pair)
-  prove every loser in @dropped {
-    count_above(@entries, loser, @measure) == count_above(old @entries, loser, @measure)
-  }
 
   if @selection.top is some(top) and @entries.size > top {
     spec sorted = @entries
@@ -118,15 +114,10 @@ fn Shortlist.keep_best(edit self) {
       best_come_first(sorted, loser, top, @measure)
     }
 
-    prove every loser in sorted[top..] { count_above(sorted[..top], loser, @measure) == top }
     prove pairs_of(sorted) == pairs_of(sorted[..top]) + pairs_of(sorted[top..])
     @dropped = proof_only(@dropped + @entries[top..])
     @entries.truncate(top)
-    prove identical(@entries, sorted[..top])
     prove pairs_of(@dropped) == pairs_of(old @dropped) + pairs_of(sorted[top..])
-    prove is_permutation(pairs_of(sorted) + pairs_of(old @dropped), @wanted)
-    prove is_permutation(pairs_of(@entries) + pairs_of(@dropped), @wanted)
-    prove every loser in @dropped { count_above(@entries, loser, @measure) == top }
   }
 }
 

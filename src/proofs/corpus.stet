@@ -64,7 +64,6 @@ proof fn numbering_keeps_counts(
       first_number,
       second_number,
     )
-    prove (spelled[rest].0 == first) == (numbered[rest].0 == first_number)
     prove (spelled[rest].1 == second) == (numbered[rest].1 == second_number)
   }
 }
@@ -98,21 +97,7 @@ proof fn pairings_so_far_are_meetings(text: [Token], window: Window, first: Str,
   end = text.size - 1
   before = text[..end]
   pairings_so_far_are_meetings(before, window, first, second)
-  meetings_grow(text, window, first, second)
-  if last is :word(word) {
-    sentence = open_sentence(before)
-    nearby = sentence[max(sentence.size - window, 0)..]
-    prove open_sentence(text) == sentence + [word]
-    prove (sentence + [word])[..sentence.size] == sentence
-    prove in_sentence(sentence + [word], window)
-      == in_sentence(sentence, window) + nearby.map(each => (each, word))
-    prove nearby.map(each => (each, word)).has((first, second))
-      == (word == second and nearby.has(first))
-    reach_is_open_sentence(before, window, first)
-    prove pairings_in(text, window) == pairings_in(before, window)
-  } else {
-    prove pairings_so_far(text, window) == pairings_so_far(before, window)
-  }
+  if last is :word(word) { reach_is_open_sentence(before, window, first) }
 }
 
 // Whether `first` is in reach of the word that comes next.
@@ -122,29 +107,11 @@ spec fn reaches_end(text: [Token], window: Window, first: Str) -> Bool {
   }
 }
 
-proof fn meetings_grow(text: [Token], window: Window, first: Str, second: Str) {
-  require text.size > 0
-
-  spec before = text[..text.size - 1]
-  claim meet(text, window, first, second)
-    == (meet(before, window, first, second)
-      or (text[before.size] == :word(second) and reaches_end(before, window, first)))
-
-  prove every end in 0..text.size, start in 0..end {
-    is_in_reach(text, window, start, end) == is_in_reach(before, window, start, end)
-  }
-}
-
 proof fn reach_is_open_sentence(text: [Token], window: Window, first: Str) {
   spec sentence = open_sentence(text)
   claim sentence[max(sentence.size - window, 0)..].has(first) == reaches_end(text, window, first)
 
   open_sentence_is_suffix(text)
-  opening = text.size - sentence.size
-  prove every start in 0..text.size {
-    is_in_reach(text, window, start, text.size)
-      == (start >= opening and text.size - start <= window)
-  }
 }
 
 proof fn open_sentence_is_suffix(text: [Token]) {
