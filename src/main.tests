@@ -59,6 +59,7 @@ test "either score can order the list" with scenarios {
   with_tool(() => {
     expect ranked("counts --cells", input) == ["1 rare pair", "2 common pair"]
     expect ranked("counts --cells - --by fisher", input) == ["1 common pair", "2 rare pair"]
+    expect ranked("counts --cells --by fisher --top 1", input) == ["1 common pair"]
   })
 }
 
@@ -90,6 +91,29 @@ test "a bad line is named, and nothing is ranked" with scenarios {
       exit_code: 1,
       stderr: "collocate: latin1, line 1: this line isn't UTF-8\n",
     }
+  })
+}
+
+test "counts that can't be true are refused, even if the options would hide them" with scenarios {
+  (layout, line, reason) = each(
+    ("", "c d 1 2 3", "expected FIRST SECOND BOTH FIRST_TOTAL SECOND_TOTAL TOTAL"),
+    ("", "c d -1 2 3 9", "\"-1\" isn't a whole number from 0 to 9223372036854775807"),
+    (
+      "",
+      "c d 1 6 5 9",
+      "these counts can't all be true: BOTH can't be above either word's total, "
+        + "and FIRST_TOTAL + SECOND_TOTAL - BOTH can't be above TOTAL",
+    ),
+    (
+      "--cells",
+      "c d 1 0 0 9223372036854775807",
+      "the cells add up to more than 9223372036854775807",
+    ),
+  )
+
+  with_tool(() => {
+    expect run_command("counts --word a {layout}", input: "a b 1 1 1 1\n{line}\n")
+      == CommandResult { exit_code: 1, stderr: "collocate: standard input, line 2: {reason}\n" }
   })
 }
 

@@ -48,6 +48,7 @@ test "an abbreviation is one word, and may end its sentence" {
 
 test "a word is the same however it's typed" {
   expect split("CAFÉ cafe\u{301} Don’t ex\u{ad}tra") == "café café don't extra"
+  expect split("well\u{2010}known well\u{2011}known") == "well-known well-known"
   expect split("ΟΔΟΣ Straße हिन्दी") == "οδος straße हिन्दी"
 }
 
