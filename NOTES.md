@@ -16,6 +16,7 @@
 4. Words that avoid each other are never ranked as partners, whichever score orders the list.
 5. A stronger partner is never listed below a weaker one.
 6. Counts that can't be true are refused, and never scored.
+7. Every pair that the options allow is listed once, and `--top` keeps the start of that list.
 
 ## Other rules that a user would notice
 - A word is a run of letters and digits. It may have an apostrophe or a hyphen inside it, and a

@@ -47,16 +47,30 @@ and 1 GB with `--min-count 5`.
 ## What's proved, and what's tested
 
 Proved:
-- Counting a sentence adds each pairing in its window once, and nothing else, so it never pairs a
-  word with one from outside that sentence.
-- Totals are turned into the table that has them, and are refused only if no table does.
-- Whether words attract or avoid each other is decided exactly, and only those that attract are
-  given a rank.
-- In the sorted list, nothing is above a partner except partners whose chosen score, as computed,
-  is at least as strong. Sorting loses no pair.
+- Given the words and boundaries that were found in a text, two words are a pair just when the
+  second follows the first within the window, with no boundary between them. Each pair's table sorts
+  all the text's pairings into its four cells, once each. No sentence runs on into the next file.
+- Given a line's fields, its counts are accepted just when some table has them and the pair is new.
+  The pair then gets that table.
+- Whether words attract or avoid each other is decided exactly. Only those that attract are given a
+  rank, and only those that avoid each other get a minus sign.
+- Nothing is above a partner except partners whose chosen score, as computed to six digits, is at
+  least as strong. Scores are compared as the numbers that they stand for, however small, and each
+  is computed from its own pair's table. Independent pairs are above avoiding ones.
+- The ranking has every pair that `--word` and `--min-count` allow, once, and no other. With
+  `--top N` it has N of them, or all if there are fewer, and no partner is left out for a weaker
+  pair.
+
+The proofs are about runs that finish. They don't rule out a crash, as when memory runs out.
 
 Only tested:
 - That both scores are right to six digits. They're compared with a 120-digit reference on about
-  2,700 tables, with zero cells and totals up to quintillions, and with exact fractions on small ones.
-- Finding the words and the sentence boundaries, and adding up each word's totals.
-- Reading lines of counts, comparing six-digit scores, breaking ties, choosing rows and printing.
+  4,000 tables, with zero cells and totals up to 2^63 - 1, and with exact fractions on small ones.
+  About 1,200 have every cell above 10^10, and most of those are near independence. Their tails are
+  too long to add up, so the reference uses a saddlepoint formula, which it checks against its own
+  sums on smaller tables.
+- Finding the words and the sentence boundaries in each line, passing them on to be counted,
+  `--lines`, and which spellings are the same word. A boundary that isn't found isn't respected.
+- Splitting a line of counts into fields.
+- Breaking ties, and the order among the independent pairs and among the avoiding ones.
+- Reading the files, passing the options and the pairs from one step to the next, and printing.
