@@ -54,6 +54,12 @@ test "a sentence ends with its file, and with its line if that's asked for" with
   })
 }
 
+test "a Greek question ends its sentence, even if it began on an earlier line" with scenarios {
+  with_tool(() => {
+    expect ranked("text", "Έχεις\nLinux; Ναι") == ["- έχεις linux"]
+  })
+}
+
 test "either score can order the list" with scenarios {
   input = "rare pair 1 0 0 99\ncommon pair 120 80 88 112\n"
   with_tool(() => {
