@@ -48,3 +48,26 @@ test "each table sorts all the pairings, and none crosses a boundary" (
     )
   }
 }
+
+table Chunk | text: Str {
+  latin     | "rain"
+  greek     | "βροχή"
+  number    | "1999"
+  initials  | "e.g."
+  stop      | "fell."
+  semicolon | "fell;"
+  mark      | ";"
+}
+
+fn corpus_of(text: Str) -> Corpus {
+  var corpus = Corpus(2)
+  for line in text.lines() { corpus.add_line(line) }
+  corpus.end_sentence()
+  corpus
+}
+
+test "it makes no difference where the lines are wrapped" (chunks: List<(Chunk, Bool)>) {
+  wrapped = chunks.map(((chunk, is_last)) => "{chunk.text}{if is_last { "\n" } else { " " }}")
+  text = wrapped.join("")
+  expect corpus_of(text).pairs() == corpus_of(text.replace("\n", " ")).pairs()
+}
