@@ -23,8 +23,8 @@
   comma or a stop between digits ("1,000", "3.14"). Other punctuation only separates words.
 - Stops between single letters ("U.S.A.", "e.g.") are inside the word, but the last ends the sentence.
 - A form feed, a lone carriage return and Unicode's other line and paragraph separators end a sentence.
-- Greek types its question mark as a semicolon, so a semicolon ends a sentence if there's a Greek
-  letter since the last semicolon, the last boundary or the start of its line.
+- Greek types its question mark as a semicolon, so a semicolon ends a sentence that has a Greek
+  letter in it so far.
 - A line that has only spaces and invisible characters is blank.
 - In text, the ways of typing an accent, an apostrophe or a hyphen count as one, and a soft hyphen is
   dropped. In counts, words are kept as they're spelled, and `--word` has to match exactly.

@@ -2,7 +2,7 @@
 import ./contingency
 import ./pairings { Pairings, Window, Word, in_sentence }
 import ./ranking { Pair }
-import ./tokens { Token }
+import ./tokens { Scripts, Token }
 
 part proofs/corpus
 
@@ -10,6 +10,7 @@ pub type Corpus {
   pub readonly window: Window,
   vocabulary: Map<Text, Word> = Map(),  // A word's number is its position here.
   sentence: List<Word> = [],            // The words since the last boundary.
+  scripts: Scripts = [],                // The scripts of those words.
   pairings: Pairings = Pairings(),
 
   // All the text so far, with its words in their normal form.
@@ -25,7 +26,9 @@ pub fn Corpus.new(window: Window) -> Corpus {
   Corpus { window }
 }
 
-pub fn Corpus.add_line(edit self, line: Str) { tokens.scan(line, token => @add(token)) }
+pub fn Corpus.add_line(edit self, line: Str) {
+  @scripts = tokens.scan(line, replace(edit @scripts, []), token => @add(token))
+}
 
 fn Corpus.add(edit self, token: Token) {
   claim @window == old @window
@@ -55,6 +58,7 @@ pub fn Corpus.end_sentence(edit self) {
   proof numbering_keeps_pairings(@vocabulary, open_sentence(@history), @sentence, @window)
   @pairings.add_sentence(@sentence, @window)
   @sentence.clear()
+  @scripts.clear()
   @history = proof_only(@history + [:boundary])
 }
 

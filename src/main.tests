@@ -57,6 +57,12 @@ test "a sentence ends with its file, and with its line if that's asked for" with
 test "a Greek question ends its sentence, even if it began on an earlier line" with scenarios {
   with_tool(() => {
     expect ranked("text", "Έχεις\nLinux; Ναι") == ["- έχεις linux"]
+
+    // Once that sentence has ended, a semicolon is just a semicolon again.
+    write_file("greek", "Ναι")
+    expect ranked("text greek -", "rain; wind") == ["- rain wind"]
+    expect ranked("text --lines", "Ναι\nrain; wind") == ["- rain wind"]
+    expect ranked("text", "Ναι\n\nrain; wind") == ["- rain wind"]
   })
 }
 

@@ -6,33 +6,43 @@ import unicode
 
 pub type Token = word(Str) | boundary
 
-// A sentence may go on in the next line, unless this one is blank.
-pub fn scan(line: Str, handle: fn(Token)) {
-  if looks_blank(line) { return handle(:boundary) }
+// The scripts, other than ASCII's, of the words in a sentence so far. Some marks depend on them.
+pub type Scripts = List<unicode.Script>
 
-  var rest = line, clause = line
+// A sentence may go on in the next line, unless this one is blank. So this takes the scripts of the
+// one that's open before the line, and returns those of the one that's open after it.
+pub fn scan(line: Str, take open: Scripts, handle: fn(Token)) -> Scripts {
+  if looks_blank(line) {
+    handle(:boundary)
+    return []
+  }
+
+  var rest = line, scripts = open
   while rest.chars.first() is some(next) {
     if is_word_char(next) {
-      size = word_size(rest)
-      handle(:word(rest[..size]))
-      rest = rest[size..]
+      word = rest[..word_size(rest)]
+      for c in word.chars {
+        if Int(c) > 127 { scripts.push_unique(unicode.script(c)) }
+      }
+
+      handle(:word(word))
+      rest = rest[word.size..]
     } else {
       // The Greek question mark is nearly always typed as a semicolon.
-      is_question = next == ';' and has_greek(clause[..clause.size - rest.size])
-      is_end = is_question or ends_sentence(next)
-      if is_end { handle(:boundary) }
+      if ends_sentence(next) or (next == ';' and scripts.has(:greek)) {
+        handle(:boundary)
+        scripts.clear()
+      }
+
       rest = rest[next.utf8_size()..]
-      if is_end or next == ';' { clause = rest }
     }
   }
+
+  scripts
 }
 
 fn looks_blank(line: Str) -> Bool {
   unicode.trim_where(line, c => c.is_space() or unicode.is_default_ignorable(c)).is_empty()
-}
-
-fn has_greek(text: Str) -> Bool {
-  not text.is_ascii() and text.chars.any(c => unicode.script(c) == :greek)
 }
 
 // The first and last code points of each range, in turn.

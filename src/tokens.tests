@@ -1,7 +1,7 @@
 // Returns the line's words, with a bar for each boundary.
 fn split(line: Str) -> Text {
   var parts = List<Text>()
-  scan(line, token => parts.push(if token is :word(word) { normalize(word) } else { "|" }))
+  _ = scan(line, [], token => parts.push(if token is :word(word) { normalize(word) } else { "|" }))
   parts.join(" ")
 }
 
@@ -55,7 +55,7 @@ test "a word is the same however it's typed" {
 test "a letter that's invisible isn't a word" { expect split("a \u{3164} b") == "a b" }
 
 test "no word is empty, or holds a mark that always ends a sentence" (line: Text) {
-  scan(line, token => if token is :word(word) {
+  _ = scan(line, [], token => if token is :word(word) {
     expect not normalize(word).is_empty()
     expect word.chars.all(c => c == '.' or not ends_sentence(c))
   })
@@ -94,7 +94,7 @@ test "no letter, digit or sentence's end is lost from any short line" {
       if byte == '!' or (byte == '.' and not is_inner_stop(line, at)) { expected.push('|') }
     }
 
-    scan(line, token => match token {
+    _ = scan(line, [], token => match token {
       :word(word) => found.add(word.replace(".", "").replace("-", ""))
       :boundary => found.push('|')
     })
