@@ -24,6 +24,12 @@ test "a semicolon ends a question in Greek, and nothing in English" {
   expect split("Τι; It rained; we left") == "τι | it rained we left"
 }
 
+test "Armenian, Hindi and Amharic sentences end at the stops that people type" {
+  expect split("Նա եկավ: Անձրև էր") == "նա եկավ | անձրև էր"
+  expect split("वह आया| बारिश हुई") == "वह आया | बारिश हुई"
+  expect split("እሱ መጣ{each("::", "፡፡")} ዝናብ ዘነበ") == "እሱ መጣ | ዝናብ ዘነበ"
+}
+
 test "a blank line is a boundary, and the end of any other line isn't" {
   expect split(each("", " \t", "\u{a0}", "\u{3000}", "\u{200b}", " \u{feff} ")) == "|"
   expect split("heavy") == "heavy"
