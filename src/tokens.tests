@@ -30,6 +30,26 @@ test "Armenian, Hindi and Amharic sentences end at the stops that people type" {
   expect split("እሱ መጣ{each("::", "፡፡")} ዝናብ ዘነበ") == "እሱ መጣ | ዝናብ ዘነበ"
 }
 
+test "a stand-in for a script's stop works like that stop, and only in that script" {
+  (word, stop, typed) = each(
+    ("βροχή", "\u{37e}", ";"),
+    ("անձրև", "։", ":"),
+    ("बारिश", "।", "|"),
+    ("বৃষ্টি", "।", "|"),
+    ("ਮੀਂਹ", "।", "|"),
+    ("ବର୍ଷା", "।", "|"),
+    ("ዝናብ", "።", "::"),
+    ("ዝናብ", "።", "፡፡"),
+  )
+
+  ending = each("", " ", " 1999", " Linux", "»")
+  gap = each("", " ")
+  expect split("{word}{ending}{typed}{gap}{word}") == split("{word}{ending}{stop}{gap}{word}")
+
+  other = each("rain", "café", "дождь")
+  expect split("{word}{stop} {other}{typed}{gap}{other}") == "{word} | {other} {other}"
+}
+
 test "a blank line is a boundary, and the end of any other line isn't" {
   expect split(each("", " \t", "\u{a0}", "\u{3000}", "\u{200b}", " \u{feff} ")) == "|"
   expect split("heavy") == "heavy"
