@@ -23,8 +23,9 @@
   comma or a stop between digits ("1,000", "3.14"). Other punctuation only separates words.
 - Stops between single letters ("U.S.A.", "e.g.") are inside the word, but the last ends the sentence.
 - A form feed, a lone carriage return and Unicode's other line and paragraph separators end a sentence.
-- Greek types its question mark as a semicolon, so a semicolon ends a sentence that has a Greek
-  letter in it so far.
+- A mark that's often typed for a script's stop ends a sentence that has a letter of that script in
+  it so far: `;` for Greek, `:` for Armenian, `|` for Devanagari, Bengali, Gurmukhi and Odia, and
+  `::` or `፡፡` for Ethiopic.
 - A line that has only spaces and invisible characters is blank.
 - In text, the ways of typing an accent, an apostrophe or a hyphen count as one, and a soft hyphen is
   dropped. In counts, words are kept as they're spelled, and `--word` has to match exactly.

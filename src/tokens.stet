@@ -28,8 +28,7 @@ pub fn scan(line: Str, take open: Scripts, handle: fn(Token)) -> Scripts {
       handle(:word(word))
       rest = rest[word.size..]
     } else {
-      // The Greek question mark is nearly always typed as a semicolon.
-      if ends_sentence(next) or (next == ';' and scripts.has(:greek)) {
+      if ends_sentence(next) or scripts.any(script => starts_with_stand_in(rest, script)) {
         handle(:boundary)
         scripts.clear()
       }
@@ -58,6 +57,17 @@ fn ends_sentence(c: Char) -> Bool {
     '‥' | '⋯' | '︙' | '❓'..='❕' | '❗' => true
     '\u{5c3}' | '\u{e5a}' | '\u{e5b}' | '\u{f0d}'..='\u{f12}' => true  // Hebrew, Thai and Tibetan.
     else => Int(c) > 127 and terminals.chunks(2).any(range => range[0] <= Int(c) <= range[1])
+  }
+}
+
+// Some scripts' stops are often typed as other marks that look like them.
+fn starts_with_stand_in(text: Str, script: unicode.Script) -> Bool {
+  match script {
+    :greek => text.starts_with(";")
+    :armenian => text.starts_with(":")
+    :devanagari | :bengali | :gurmukhi | :oriya => text.starts_with("|")
+    :ethiopic => text.starts_with("::") or text.starts_with("፡፡")
+    else => false
   }
 }
 

@@ -28,6 +28,7 @@ test "Armenian, Hindi and Amharic sentences end at the stops that people type" {
   expect split("Նա եկավ: Անձրև էր") == "նա եկավ | անձրև էր"
   expect split("वह आया| बारिश हुई") == "वह आया | बारिश हुई"
   expect split("እሱ መጣ{each("::", "፡፡")} ዝናብ ዘነበ") == "እሱ መጣ | ዝናብ ዘነበ"
+  expect split("ዝናብ{each(":", "፡")}ዘነበ") == "ዝናብ ዘነበ"  // One of those only separates words.
 }
 
 test "a stand-in for a script's stop works like that stop, and only in that script" {
