@@ -22,6 +22,15 @@ test "columns line up, and only partners have a rank" {
   ]
 }
 
+test "one enormous word is shown whole, and doesn't widen the other rows" {
+  blob = "f00d".repeat(1000)
+  ordinary = Pair { first: "heavy", second: "rain", cells: table_of(8, 2, 12, 78) }
+  lines = written([ordinary, Pair { ..ordinary, first: blob }], :table).lines()
+  expect lines[1].size < 100
+  expect lines[..2].join("\n") + "\n" == written([ordinary], :table)
+  expect lines[2].starts_with("   2  {blob}  rain ")
+}
+
 test "a control character in a word can't reach the terminal" {
   pairs = [Pair { first: "a\u{1b}[2J", second: "b", cells: table_of(5, 0, 0, 5) }]
   expect written(pairs, :tsv).lines()[1]
