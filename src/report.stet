@@ -6,6 +6,9 @@ import ./ranking { Entry }
 
 pub type Format = table | tsv
 
+// This is wider than any number, and than nearly any real word.
+const max_width = 40
+
 table Column     | is_text: Bool {
   rank           | false
   first          | true
@@ -51,6 +54,9 @@ pub fn write<E>(entries: [Entry], format: Format, add: fn([u8]) fails E) {
 }
 
 fn column_widths(entries: [Entry]) -> List<Int> {
+  // Whatever else is listed, no cell gets more padding than this.
+  claim every width in result { width <= max_width }
+
   var widths = Column.all.map(column => Int(column.name.size))
   for index, entry in entries {
     for at, column in Column.all {
