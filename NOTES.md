@@ -38,3 +38,4 @@
   avoidance last. `--top` counts those rows too.
 - A table with an empty row or column scores 0, with a probability of 1.
 - A control character in a word is shown as U+FFFD.
+- In a table, a word that's over 40 columns wide is shown whole, and pushes only its own row out of line.

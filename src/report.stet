@@ -60,7 +60,8 @@ fn column_widths(entries: [Entry]) -> List<Int> {
   var widths = Column.all.map(column => Int(column.name.size))
   for index, entry in entries {
     for at, column in Column.all {
-      widths[at] = max(widths[at], unicode.display_width(cell(column, entry, index)))
+      width = unicode.display_width(cell(column, entry, index))
+      if width <= max_width { widths[at] = max(widths[at], width) }
     }
   }
 
