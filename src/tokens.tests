@@ -79,6 +79,12 @@ test "a word is the same however it's typed" {
   expect split("ΟΔΟΣ Straße हिन्दी") == "οδος straße हिन्दी"
 }
 
+test "case is ignored for a dotted capital I, and for a sigma that ends an abbreviation" {
+  expect split("İyi iyi İYİ I\u{307}yi") == "iyi iyi iyi iyi"
+  expect split("το Δ.Σ.") == split("το δ.σ.")
+  expect split("sık sik") == "sık sik"  // Turkish's dotless i is another letter.
+}
+
 test "a letter that's invisible isn't a word" { expect split("a \u{3164} b") == "a b" }
 
 test "no word is empty, or holds a mark that always ends a sentence" (line: Text) {
