@@ -85,6 +85,17 @@ test "case is ignored for a dotted capital I, and for a sigma that ends an abbre
   expect split("sık sik") == "sık sik"  // Turkish's dotless i is another letter.
 }
 
+test "every capital counts as its small letter, anywhere in a word" {
+  (before, after) = (each("", "a"), each("", "a", "\u{301}", "\u{323}"))
+  for code in 0..0x20000 {
+    capital = Char.of(u32(code)) else continue
+    small = unicode.lower_char(capital)
+    if small != capital {
+      expect normalize("{before}{capital}{after}") == normalize("{before}{small}{after}")
+    }
+  }
+}
+
 test "a letter that's invisible isn't a word" { expect split("a \u{3164} b") == "a b" }
 
 test "no word is empty, or holds a mark that always ends a sentence" (line: Text) {
