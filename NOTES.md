@@ -29,6 +29,7 @@
 - A line that has only spaces and invisible characters is blank.
 - In text, the ways of typing an accent, an apostrophe or a hyphen count as one, and a soft hyphen is
   dropped. In counts, words are kept as they're spelled, and `--word` has to match exactly.
+- In text, "İ" counts as "i", and a Greek sigma is shown as "ς" just when it ends a word.
 - From text, only pairs that appear together at least once are listed.
 - A line of counts that has tabs is split only at those, so its words may have spaces. Blank lines
   are skipped. There are no comments or header lines, and a pair that's given twice is refused.

@@ -127,6 +127,11 @@ pub fn normalize(word: Str) -> Text {
     match c {
       '’' => plain.push('\'')
       '\u{2010}' | '\u{2011}' => plain.push('-')
+      // `lower` would give this a second dot, however the first was typed.
+      'İ' => plain.push('i')
+      '\u{307}' if plain.ends_with("I") or plain.ends_with("i") => {}
+      // `lower` picks a capital's form by its place in the word, so let it pick for these too.
+      'σ' | 'ς' => plain.push_char('Σ')
       // These are part of Persian and Indic spelling.
       '\u{200c}' | '\u{200d}' => plain.push_char(c)
       else => if not unicode.is_default_ignorable(c) { plain.push_char(c) }
