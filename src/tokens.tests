@@ -79,6 +79,12 @@ test "a word is the same however it's typed" {
   expect split("ΟΔΟΣ Straße हिन्दी") == "οδος straße हिन्दी"
 }
 
+test "and it's split the same way" {
+  expect split("пʼять don´t don‘t") == "п'ять don't don't"
+  expect split("les E\u{301}.U. sont") == "les é.u | sont"
+  expect split("well-\u{ad}known") == "well-known"
+}
+
 test "case is ignored for a dotted capital I, and for a sigma that ends an abbreviation" {
   expect split("İyi iyi İYİ I\u{307}yi") == "iyi iyi iyi iyi"
   expect split("το Δ.Σ.") == split("το δ.σ.")
