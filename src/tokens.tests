@@ -85,6 +85,32 @@ test "and it's split the same way" {
   expect split("well-\u{ad}known") == "well-known"
 }
 
+// Each of these is a plain spelling, and then the other ways of typing it.
+const spellings: List<List<Text>> = [
+  ["é", "e\u{301}", "é\u{ad}", "E\u{200e}\u{301}"],
+  ["1", "1\u{200e}"],
+  ["'", "’", "‘", "ʼ", "´", "`", "＇", "'\u{2060}"],
+  ["-", "\u{2010}", "\u{2011}", "-\u{ad}"],
+  [".", ".\u{200e}"],
+  [",", ",\u{2060}"],
+  [" "],
+]
+
+test "retyping any one character of a short line changes no word and no boundary" {
+  set_time_limit(120s)
+  for number in 0..spellings.size.pow(4) {
+    chosen = List.filled_by(4, at => number / spellings.size.pow(at) % spellings.size)
+    plain = chosen.map(index => spellings[index][0])
+    expected = split(plain.join(""))
+    for at, index in chosen {
+      for spelling in spellings[index][1..] {
+        line = plain[..at].join("") + spelling + plain[at + 1..].join("")
+        expect (line, split(line)) == (line, expected)
+      }
+    }
+  }
+}
+
 test "case is ignored for a dotted capital I, and for a sigma that ends an abbreviation" {
   expect split("İyi iyi İYİ I\u{307}yi") == "iyi iyi iyi iyi"
   expect split("το Δ.Σ.") == split("το δ.σ.")
