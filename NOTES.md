@@ -28,7 +28,8 @@
   `::` or `፡፡` for Ethiopic.
 - A line that has only spaces and invisible characters is blank.
 - In text, the ways of typing an accent, an apostrophe or a hyphen count as one, and a soft hyphen is
-  dropped. In counts, words are kept as they're spelled, and `--word` has to match exactly.
+  dropped. Between letters or digits, ’, ‘, ʼ, ´, ＇ and a backtick are all apostrophes.
+- In counts, words are kept as they're spelled, and `--word` has to match exactly.
 - In text, "İ" counts as "i", and a Greek sigma is shown as "ς" just when it ends a word.
 - From text, only pairs that appear together at least once are listed.
 - A line of counts that has tabs is split only at those, so its words may have spaces. Blank lines

@@ -73,9 +73,14 @@ fn starts_with_stand_in(text: Str, script: unicode.Script) -> Bool {
 
 fn is_word_char(c: Char) -> Bool {
   if Int(c) < 128 { return c is 'a'..='z' | 'A'..='Z' | '0'..='9' }
-  if unicode.is_default_ignorable(c) { return false }
+  if unicode.is_default_ignorable(c) or is_apostrophe(c) { return false }
   unicode.is_letter(c) or unicode.category(c) is :decimal_number | :letter_number
 }
+
+// Unicode calls U+02BC a letter, and the two after it accents, but all are typed for an apostrophe.
+fn is_apostrophe(c: Char) -> Bool { c is '\'' | '’' | '‘' | '＇' | '\u{2bc}' | '´' | '`' }
+
+fn is_hyphen(c: Char) -> Bool { c is '-' | '\u{2010}' | '\u{2011}' }
 
 // Accents, and invisible characters such as a soft hyphen, belong to the word that they follow.
 fn extends_word(c: Char) -> Bool {
@@ -97,14 +102,21 @@ fn word_size(text: Str) -> Size {
 }
 
 // Whether a punctuation mark is inside a word, as in "don't", "well-known", "3.14" and "e.g.".
-fn joins(before: Str, mark: Char, after: Str) -> Bool {
+fn joins(word: Str, mark: Char, rest: Str) -> Bool {
+  if mark == ' ' { return false }  // Most words end like this.
+
+  (before, _) = unicode.split_suffix_where(word, is_hidden)
+  (_, after) = unicode.split_prefix_where(rest, is_hidden)
   match mark {
-    '\'' | '’' | '-' | '\u{2010}' | '\u{2011}' => after.chars.first() is some(c) and is_word_char(c)
     ',' => is_between_digits(before, after)
     '.' => is_between_digits(before, after) or is_between_initials(before, after)
-    else => false
+    else => (is_apostrophe(mark) or is_hyphen(mark))
+      and after.chars.first() is some(c)
+      and is_word_char(c)
   }
 }
+
+fn is_hidden(c: Char) -> Bool { unicode.is_default_ignorable(c) and extends_word(c) }
 
 fn is_between_digits(before: Str, after: Str) -> Bool {
   before.bytes.last() is some('0'..='9') and after.bytes.first() is some('0'..='9')
@@ -113,11 +125,13 @@ fn is_between_digits(before: Str, after: Str) -> Bool {
 fn is_between_initials(before: Str, after: Str) -> Bool {
   previous = before.cut_last('.').1 else before
   (next, some(_)) = after.cut('.') else return false
-  is_one_letter(previous) and is_one_letter(next)
+  is_one_letter(next) and is_one_letter(previous)
 }
 
 fn is_one_letter(text: Str) -> Bool {
-  text.chars.first() is some(c) and c.utf8_size() == text.size and unicode.is_letter(c)
+  text.chars.all(c => is_word_char(c) or extends_word(c))
+    and normalize(text).char_list() is [letter]
+    and unicode.is_letter(letter)
 }
 
 // Returns the form under which a word is counted, which is the same however it was typed.
@@ -125,8 +139,8 @@ pub fn normalize(word: Str) -> Text {
   var plain = ""
   for c in word.chars {
     match c {
-      '’' => plain.push('\'')
-      '\u{2010}' | '\u{2011}' => plain.push('-')
+      _ if is_apostrophe(c) => plain.push('\'')
+      _ if is_hyphen(c) => plain.push('-')
       // `lower` would give this a second dot, however the first was typed.
       'İ' => plain.push('i')
       '\u{307}' if plain.ends_with("I") or plain.ends_with("i") => {}

@@ -97,7 +97,6 @@ const spellings: List<List<Text>> = [
 ]
 
 test "retyping any one character of a short line changes no word and no boundary" {
-  set_time_limit(120s)
   for number in 0..spellings.size.pow(4) {
     chosen = List.filled_by(4, at => number / spellings.size.pow(at) % spellings.size)
     plain = chosen.map(index => spellings[index][0])
