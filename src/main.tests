@@ -91,6 +91,13 @@ test "gathered words keep their spelling" with scenarios {
   })
 }
 
+test "a byte-order mark isn't part of a word, even where two files were joined" with scenarios {
+  input = "\u{feff}heavy rain 2 2 2 9\r\n\u{feff}light rain 1 1 1 9\r\n"
+  with_tool(() => {
+    expect ranked("counts --word light", input) == ["1 light rain"]
+  })
+}
+
 test "a bad line is named, and nothing is ranked" with scenarios {
   with_tool(() => {
     expect run_command("counts", input: "a b 1 1 1 1\n\na b 1 1 1 1\n") == CommandResult {
