@@ -98,6 +98,18 @@ test "a byte-order mark isn't part of a word, even where two files were joined" 
   })
 }
 
+test "how each of two joined files was saved changes nothing" with scenarios {
+  command = each("counts", "text")
+  second = each("c d 1 1 1 9\n", "a b 1 1 1 9\n", "\nc\td\t1\t1\t1\t9\n", " c d 1 1 1 9", "")
+  (mark, ending) = (each("", "\u{feff}"), each("\n", "\r\n"))
+  files: List<Str> = ["a b 2 2 2 9\n", second]
+  saved = files.map(file => mark + file.replace("\n", ending))
+  with_tool(() => {
+    expect run_command(command, input: saved.join(""))
+      == run_command(command, input: files.join(""))
+  })
+}
+
 test "a bad line is named, and nothing is ranked" with scenarios {
   with_tool(() => {
     expect run_command("counts", input: "a b 1 1 1 1\n\na b 1 1 1 1\n") == CommandResult {
