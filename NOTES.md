@@ -34,6 +34,7 @@
 - From text, only pairs that appear together at least once are listed.
 - A line of counts that has tabs is split only at those, so its words may have spaces. Blank lines
   are skipped. There are no comments or header lines, and a pair that's given twice is refused.
+- A byte-order mark is dropped from the start of any line, so files can be joined with `cat`.
 - Scores that agree to six digits tie. Then the other score decides, then the higher joint count,
   and then the words, by code point. Tied pairs still get different ranks.
 - Below the partners come the independent pairs, and then the avoiding ones, with the strongest

@@ -2,6 +2,7 @@
 import cli
 import io
 import system
+import unicode
 import ./contingency { Count }
 import ./corpus { Corpus }
 import ./gathered { Gathered }
@@ -57,7 +58,11 @@ fn for_each_line(file: cli.File?, handle: fn(Str) fails BadLine) {
   var line_number = 0
   io.reader_or_stdin(file?.path()).each_line(bytes => {
     line_number += 1
-    handle(bytes.utf8() else fail BadLine { reason: "this line isn't UTF-8" })
+    line = bytes.utf8() else fail BadLine { reason: "this line isn't UTF-8" }
+
+    // Files that were joined leave their byte-order marks at the start of later lines.
+    (_, unmarked) = unicode.split_prefix_where(line, c => c == '\u{feff}')
+    handle(unmarked)
   }) catch BadLine { reason } {
     fail BadInput { source: file?.text() else "standard input", line_number, reason }
   }
