@@ -6,7 +6,7 @@ import unicode
 
 pub type Token = word(Str) | boundary
 
-// The scripts, other than ASCII's, of the words in a sentence so far. Some marks depend on them.
+// The scripts of a sentence's words so far, apart from those in ASCII. Some marks depend on them.
 pub type Scripts = List<unicode.Script>
 
 // A sentence may go on in the next line, unless this one is blank. So this takes the scripts of the
@@ -21,8 +21,8 @@ pub fn scan(line: Str, take open: Scripts, handle: fn(Token)) -> Scripts {
   while rest.chars.first() is some(next) {
     if is_word_char(next) {
       word = rest[..word_size(rest)]
-      for c in word.chars {
-        if Int(c) > 127 { scripts.push_unique(unicode.script(c)) }
+      if not word.is_ascii() {
+        for c in word.chars { scripts.push_unique(unicode.script(c)) }
       }
 
       handle(:word(word))
@@ -136,6 +136,8 @@ fn is_one_letter(text: Str) -> Bool {
 
 // Returns the form under which a word is counted, which is the same however it was typed.
 pub fn normalize(word: Str) -> Text {
+  if word.bytes.all(byte => byte.is_letter()) { return word.lower_ascii() }
+
   var plain = ""
   for c in word.chars {
     match c {
