@@ -7,6 +7,19 @@
 - **Does word order matter?** We take it that it does: "heavy rain" and "rain heavy" are two pairs.
 - **Does the stop in "Dr. Smith" end a sentence?** Nothing can tell it from "Elm Dr. Heavy rain
   fell". The spec forbids crossing a boundary and doesn't forbid stopping early, so it does.
+- **Should layout end a sentence that has no stop?** Only a blank line does, or `--lines`. So a
+  heading or a list item is paired with the next line, even across "=====", "* * *" or a bare ">".
+  Any line with no words could end one, but that would cut text that has a comma on its own line.
+- **Is "in 1999.12 Heavy rain" a number, or a stop and a footnote?** We read a number, so words are
+  paired across that stop. Ending the sentence there would split every decimal.
+- **Should lines of counts have to agree with each other?** Each is checked alone, so lines with
+  different totals are ranked together. A file that's cut off inside its last number gets a wrong
+  score with no warning. Asking for one total would catch that, but refuse mixed collections.
+- **Should a word that's hyphenated at the end of a line be rejoined?** It isn't, so "hea-" and "vy"
+  become a pair. Rejoining would also turn "well-" and "known" into one misspelled word.
+- **Which other spellings are one word?** These are counted apart: "STRASSE" and "Straße", Turkish
+  "Işık" and "ışık", "ﬁnal" with a ligature and "final", and a word with and without a zero-width
+  joiner or non-joiner. Merging most of them is right only in some languages.
 
 ## Rules that must always hold
 1. Two words from different sentences are never counted as a pair.
@@ -14,19 +27,21 @@
 3. Both scores are right to six significant digits, even with a zero cell, totals in the billions,
    or a probability too small for floating point.
 4. Words that avoid each other are never ranked as partners, whichever score orders the list.
-5. A stronger partner is never listed below a weaker one.
-6. Counts that can't be true are refused, and never scored.
+5. A partner is never listed below one whose chosen score is weaker, to six digits.
+6. A line of counts that no table could have is refused, and never scored.
 7. Every pair that the options allow is listed once, and `--top` keeps the start of that list.
 
 ## Other rules that a user would notice
 - A word is a run of letters and digits. It may have an apostrophe or a hyphen inside it, and a
-  comma or a stop between digits ("1,000", "3.14"). Other punctuation only separates words.
+  comma or a stop between the digits 0 to 9 ("1,000", "3.14"). Other punctuation only separates
+  words, as do control characters that don't break a line.
 - Stops between single letters ("U.S.A.", "e.g.") are inside the word, but the last ends the sentence.
+  `--word` takes a word as it's listed, so it's `--word U.S.A`, with no stop after it.
 - A form feed, a lone carriage return and Unicode's other line and paragraph separators end a sentence.
 - A mark that's often typed for a script's stop ends a sentence that has a letter of that script in
   it so far: `;` for Greek, `:` for Armenian, `|` for Devanagari, Bengali, Gurmukhi and Odia, and
   `::` or `፡፡` for Ethiopic.
-- A line that has only spaces and invisible characters is blank.
+- A line that has only spaces and invisible formatting characters is blank.
 - In text, the ways of typing an accent, an apostrophe or a hyphen count as one, and a soft hyphen is
   dropped. Between letters or digits, ’, ‘, ʼ, ´, ＇ and a backtick are all apostrophes.
 - In counts, words are kept as they're spelled, and `--word` has to match exactly.

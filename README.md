@@ -40,9 +40,9 @@ Each line is `FIRST SECOND BOTH FIRST_TOTAL SECOND_TOTAL TOTAL`, split by spaces
 - `--by fisher` ranks by that probability. `--word rain`, `--min-count 5` and `--top 20` choose
   rows without changing any score, and `--format tsv` is for other programs.
 
-It exits with 1 for a bad line, which it names, and with 2 for a wrong option or an unreadable file.
-Twenty million words with 9.5 million different pairs take about 35 seconds and 2 GB, or 8 seconds
-and 1 GB with `--min-count 5`.
+It exits with 1 for a bad line, which it names, and with 2 for a wrong option, an unreadable file or
+output that can't be written. Twenty million words with 9.5 million different pairs take about 35
+seconds and 2 GB, or 8 seconds and 1 GB with `--min-count 5`.
 
 ## What's proved, and what's tested
 
@@ -51,7 +51,7 @@ Proved:
   second follows the first within the window, with no boundary between them. Each pair's table sorts
   all the text's pairings into its four cells, once each. No sentence runs on into the next file.
 - Given a line's fields, its counts are accepted just when some table has them and the pair is new.
-  The pair then gets that table.
+  The pair then gets that table. One line's totals aren't compared with another's.
 - Whether words attract or avoid each other is decided exactly. Only those that attract are given a
   rank, and only those that avoid each other get a minus sign.
 - Nothing is above a partner except partners whose chosen score, as computed to six digits, is at
@@ -60,6 +60,7 @@ Proved:
 - The ranking has every pair that `--word` and `--min-count` allow, once, and no other. With
   `--top N` it has N of them, or all if there are fewer, and no partner is left out for a weaker
   pair.
+- The width that's chosen for a table's column is at most 40, however long the words are.
 
 The proofs are about runs that finish. They don't rule out a crash, as when memory runs out.
 
