@@ -45,7 +45,7 @@
 - In text, the ways of typing an accent, an apostrophe or a hyphen count as one, and a soft hyphen is
   dropped. Between letters or digits, ’, ‘, ʼ, ´, ＇ and a backtick are all apostrophes.
 - In counts, words are kept as they're spelled, and `--word` has to match exactly.
-- In text, "İ" counts as "i", and a Greek sigma is shown as "ς" just when it ends a word.
+- In text, "İ" counts as "i", and a Greek sigma is shown as "σ" or "ς" by its place in the word.
 - From text, only pairs that appear together at least once are listed.
 - A line of counts that has tabs is split only at those, so its words may have spaces. Blank lines
   are skipped. There are no comments or header lines, and a pair that's given twice is refused.
