@@ -155,3 +155,58 @@ test "a missing file or a wrong option exits with 2" with scenarios {
     expect run_command("counts --by luck").exit_code == 2
   })
 }
+
+test "a word that's broken at a line's end is counted whole" with scenarios {
+  input = "Hea-\nvy rain fell. We had hea\u{2010} \r\n\tvy r\u{ad}\nai-\nn. A well-\nknown fact.\n"
+  with_tool(() => {
+    expect ranked("text", "hea-\nvy rain") == ["- heavy rain"]
+    expect run_command("text --format tsv", input: input) == CommandResult {
+      stdout: header
+        + "1\theavy\train\t8.37577\t0.0476190\tattract\t2\t0\t0\t5\n"
+        + "2\ta\twellknown\t5.74163\t0.142857\tattract\t1\t0\t0\t6\n"
+        + "3\thad\theavy\t5.74163\t0.142857\tattract\t1\t0\t0\t6\n"
+        + "4\train\tfell\t5.74163\t0.142857\tattract\t1\t0\t0\t6\n"
+        + "5\twe\thad\t5.74163\t0.142857\tattract\t1\t0\t0\t6\n"
+        + "6\twellknown\tfact\t5.74163\t0.142857\tattract\t1\t0\t0\t6\n",
+    }
+  })
+}
+
+test "other hyphens at a line's end join nothing" with scenarios {
+  input = "pages 10-\nff\n\nwait--\nnow\n\nstop -\nhere\n\nsome-\n\nthing new-\n(old)\n"
+  with_tool(() => {
+    expect run_command("text --format tsv", input: input) == CommandResult {
+      stdout: header
+        + "1\t10\tff\t5.40673\t0.166667\tattract\t1\t0\t0\t5\n"
+        + "2\tnew\told\t5.40673\t0.166667\tattract\t1\t0\t0\t5\n"
+        + "3\tpages\t10\t5.40673\t0.166667\tattract\t1\t0\t0\t5\n"
+        + "4\tstop\there\t5.40673\t0.166667\tattract\t1\t0\t0\t5\n"
+        + "5\tthing\tnew\t5.40673\t0.166667\tattract\t1\t0\t0\t5\n"
+        + "6\twait\tnow\t5.40673\t0.166667\tattract\t1\t0\t0\t5\n",
+    }
+  })
+}
+
+test "no word is joined with --lines, or across files" with scenarios {
+  apart = CommandResult {
+    stdout: header
+      + "1\tvery\thea\t2.77259\t0.500000\tattract\t1\t0\t0\t1\n"
+      + "2\tvy\train\t2.77259\t0.500000\tattract\t1\t0\t0\t1\n",
+  }
+
+  with_tool(() => {
+    write_file("a.txt", "very hea-\nvy rain\n")
+    expect run_command("text --lines --format tsv a.txt") == apart
+
+    write_file("start", "very hea-{each("", "\n")}")
+    expect run_command("text --format tsv start -", input: "vy rain\n") == apart
+  })
+}
+
+test "a bad line keeps its number after a broken word" with scenarios {
+  with_tool(() => {
+    write_file("in", concat(["hea-\nvy r-\nai-\n", [u8(0xe9)]]))
+    expect run_command("text in")
+      == CommandResult { exit_code: 1, stderr: "collocate: in, line 4: this line isn't UTF-8\n" }
+  })
+}
