@@ -210,3 +210,98 @@ test "a bad line keeps its number after a broken word" with scenarios {
       == CommandResult { exit_code: 1, stderr: "collocate: in, line 4: this line isn't UTF-8\n" }
   })
 }
+
+const hyphens: List<Char> = (
+  "-\u{2010}\u{2011}\u{ad}\u{fe63}\u{ff0d}\u{2e17}\u{2e1a}\u{2e40}\u{2e5d}"
+    + "\u{58a}\u{5be}\u{1400}\u{1806}\u{30a0}\u{10d6e}\u{10ead}"
+).char_list()
+
+const line_breaks: List<Text> = ["\n", "\r\n", " \t\n", "\n\t ", " \r\n "]
+
+// Text is made of these. A word may be broken between any two that are letters.
+table Glyph | text: Str | is_letter: Bool = true {
+  small     | "a"
+  capital   | "I"
+  accented  | "e\u{323}\u{301}"
+  greek     | "Σ"
+  hindi     | "हि"
+  digit     | "1"       | false
+  space     | " "       | false
+  stop      | "."       | false
+  semicolon | ";"       | false
+  hyphen    | "-"       | false
+  quote     | "'"       | false
+  wrap      | "\n,"     | false
+}
+
+test "breaking words between their letters never changes the list" (glyphs: List<(Glyph, u8?)>)
+    with scenarios {
+  var whole = "so ", broken = "so ", is_after_letter = false
+  for (glyph, style) in glyphs {
+    if is_after_letter and glyph.is_letter and style is some(number) {
+      broken.push_char(hyphens[number % hyphens.size])
+      broken.add(line_breaks[number % line_breaks.size])
+    }
+
+    whole.add(glyph.text)
+    broken.add(glyph.text)
+    is_after_letter = glyph.is_letter
+  }
+
+  with_tool(() => {
+    expect run_command("text -w 2", input: broken) == run_command("text -w 2", input: whole)
+  })
+}
+
+// A word runs on across a line break just when each of the four parts around it is a joining one.
+const joining_ends: List<Text> = ["b", "Я", "e\u{301}", "1b"]
+
+const other_ends: List<Text> = [
+  "1",
+  "1\u{301}",
+  "Ⅷ",
+  "b ",
+  "b-",
+  "b\u{ad}",
+  "b.",
+  "b\r",
+  "bʼ",
+  "b\n",
+]
+
+const joining_marks: List<Text> = ["-", "\u{ad}", "\u{2011}"]
+const other_marks: List<Text> = ["_", "–", "—", "-.", "-\u{c}", "-\u{a0}"]
+const joining_gaps: List<Text> = ["\n", " \t\r\n\t "]
+const other_gaps: List<Text> = ["\n\n", "\n \t\n", "\n,\n", "\n\u{c}", "\r\r\n", "\n\u{2029}"]
+const joining_starts: List<Text> = ["c", "Я"]
+const other_starts: List<Text> = ["1", "(c", "-c", ".c", "\u{301}c", "ʼc"]
+
+test "lines are joined at one hyphen between two letters, and never elsewhere" with scenarios {
+  mark = each(joining_marks + other_marks)
+
+  // Each case has its own sentence and its own words, so no mistake can make up for another.
+  var input = "", expected = "", number = 0
+  for end in joining_ends + other_ends {
+    for gap in joining_gaps + other_gaps {
+      for start in joining_starts + other_starts {
+        number += 1
+        (before, after) = ("so x{number}a{end}", "{start}d{number} fell. ")
+        is_broken = joining_ends.has(end)
+          and joining_marks.has(mark)
+          and joining_gaps.has(gap)
+          and joining_starts.has(start)
+        input.add(before + mark + gap + after)
+
+        // A comma keeps the lines apart, and changes nothing else.
+        expected.add(if is_broken { before + after } else { "{before}{mark}{gap},{after}" })
+      }
+    }
+  }
+
+  with_tool(() => { expect ranked("text", input) == ranked("text", expected) })
+}
+
+test "every kind of hyphen breaks a word" with scenarios {
+  input = "hea{each(hyphens)}{each(line_breaks)}vy rain"
+  with_tool(() => { expect ranked("text", input) == ["- heavy rain"] })
+}
