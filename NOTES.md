@@ -15,14 +15,16 @@
 - **Should lines of counts have to agree with each other?** Each is checked alone, so lines with
   different totals are ranked together. A file that's cut off inside its last number gets a wrong
   score with no warning. Asking for one total would catch that, but refuse mixed collections.
-- **Should a word that's hyphenated at the end of a line be rejoined?** It isn't, so "hea-" and "vy"
-  become a pair. Rejoining would also turn "well-" and "known" into one misspelled word.
+- **Is a broken word mended across an invisible character?** It isn't, since only accents, spaces and
+  tabs are allowed around the break. So a direction mark or a zero-width joiner next to the hyphen,
+  or at the start of the next line, leaves two words. So do a no-break space there, and a soft
+  hyphen next to a plain one.
 - **Which other spellings are one word?** These are counted apart: "STRASSE" and "Straße", Turkish
   "Işık" and "ışık", "ﬁnal" with a ligature and "final", and a word with and without a zero-width
   joiner or non-joiner. Merging most of them is right only in some languages.
 
 ## Rules that must always hold
-1. Two words from different sentences are never counted as a pair.
+1. Two words from different sentences are never counted as a pair, or joined into one word.
 2. Every pairing in the window is counted once, and falls in exactly one cell of each table.
 3. Both scores are right to six significant digits, even with a zero cell, totals in the billions,
    or a probability too small for floating point.
@@ -30,11 +32,16 @@
 5. A partner is never listed below one whose chosen score is weaker, to six digits.
 6. A line of counts that no table could have is refused, and never scored.
 7. Every pair that the options allow is listed once, and `--top` keeps the start of that list.
+8. Breaking a word between two letters, with a hyphen and a new line, never changes the list, unless
+   `--lines` is given.
 
 ## Other rules that a user would notice
 - A word is a run of letters and digits. It may have an apostrophe or a hyphen inside it, and a
   comma or a stop between the digits 0 to 9 ("1,000", "3.14"). Other punctuation only separates
   words, as do control characters that don't break a line.
+- A word is broken just where a line ends with a letter, any accents and one hyphen, and the next
+  line starts with a letter. Spaces and tabs around the break are ignored. Any script's hyphen
+  counts, and so does a soft one, but a dash doesn't. Errors number the lines as the file does.
 - Stops between single letters ("U.S.A.", "e.g.") are inside the word, but the last ends the sentence.
   `--word` takes a word as it's listed, so it's `--word U.S.A`, with no stop after it.
 - A form feed, a lone carriage return and Unicode's other line and paragraph separators end a sentence.

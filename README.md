@@ -22,6 +22,10 @@ A sentence ends at `.`, `!`, `?`, `…` or their like in other scripts, at a bla
 end of a file. Add `--lines` if each line stands alone, as headlines do. Case is ignored. Text has
 to be UTF-8, and languages such as Chinese need spaces put between their words first.
 
+A word that's broken by a hyphen at the end of a line is counted whole, but not with `--lines` or
+across files. The hyphen is always dropped, so "well-" and then "known" count as "wellknown", apart
+from "well-known".
+
 ## From counts
 
 Each line is `FIRST SECOND BOTH FIRST_TOTAL SECOND_TOTAL TOTAL`, split by spaces or tabs. With
@@ -72,6 +76,7 @@ Only tested:
   sums on smaller tables.
 - Finding the words and the sentence boundaries in each line, passing them on to be counted,
   `--lines`, and which spellings are the same word. A boundary that isn't found isn't respected.
+- Mending broken words, and that it never joins words from different sentences.
 - Splitting a line of counts into fields.
 - Breaking ties, and the order among the independent pairs and among the avoiding ones.
 - Reading the files, passing the options and the pairs from one step to the next, and printing.

@@ -6,6 +6,7 @@ import unicode
 import ./contingency { Count }
 import ./corpus { Corpus }
 import ./gathered { Gathered }
+import ./mender { Mender }
 import ./pairings { Window }
 import ./ranking { Measure, Pair }
 import ./report { Format }
@@ -84,11 +85,15 @@ fn read_text(options: TextOptions) -> Corpus {
     // No sentence runs on from one file into the next.
     invariant corpus.is_between_sentences(text.history)
 
-    for_each_line(file, line => {
+    var mender = Mender()
+    for_each_line(file, line => if options.lines {
       text.add_line(line)
-      if options.lines { text.end_sentence() }
+      text.end_sentence()
+    } else {
+      mender.add_line(line, whole => text.add_line(whole))
     })
 
+    mender.flush(whole => text.add_line(whole))
     text.end_sentence()
   }
 

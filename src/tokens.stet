@@ -77,10 +77,16 @@ fn is_word_char(c: Char) -> Bool {
   unicode.is_letter(c) or unicode.category(c) is :decimal_number | :letter_number
 }
 
+pub fn is_letter(c: Char) -> Bool { is_word_char(c) and unicode.is_letter(c) }
+
 // Unicode calls U+02BC a letter, and the two after it accents, but all are typed for an apostrophe.
 fn is_apostrophe(c: Char) -> Bool { c is '\'' | '’' | '‘' | '＇' | '\u{2bc}' | '´' | '`' }
 
-fn is_hyphen(c: Char) -> Bool { c is '-' | '\u{2010}' | '\u{2011}' }
+pub fn is_hyphen(c: Char) -> Bool { c is '-' | '\u{2010}' | '\u{2011}' }
+
+pub fn is_accent(c: Char) -> Bool {
+  unicode.category(c) is :nonspacing_mark | :spacing_mark | :enclosing_mark
+}
 
 // Accents, and invisible characters such as a soft hyphen, belong to the word that they follow.
 fn extends_word(c: Char) -> Bool {
