@@ -305,3 +305,23 @@ test "every kind of hyphen breaks a word" with scenarios {
   input = "hea{each(hyphens)}{each(line_breaks)}vy rain"
   with_tool(() => { expect ranked("text", input) == ["- heavy rain"] })
 }
+
+test "a dividing line ends a sentence, and a lone mark or two doesn't" with scenarios {
+  with_tool(() => {
+    write_file(
+      "a.txt",
+      "Weather report\n=====\nHeavy rain\n * * *\nStrong\n,\ncold\n--\nwind and hea-\n",
+    )
+    write_file("b.txt", "vy rain\n")
+    expect run_command("text --format tsv a.txt b.txt") == CommandResult {
+      stdout: header
+        + "1\tand\thea\t5.74163\t0.142857\tattract\t1\t0\t0\t6\n"
+        + "2\tcold\twind\t5.74163\t0.142857\tattract\t1\t0\t0\t6\n"
+        + "3\tstrong\tcold\t5.74163\t0.142857\tattract\t1\t0\t0\t6\n"
+        + "4\tweather\treport\t5.74163\t0.142857\tattract\t1\t0\t0\t6\n"
+        + "5\twind\tand\t5.74163\t0.142857\tattract\t1\t0\t0\t6\n"
+        + "6\theavy\train\t2.96904\t0.285714\tattract\t1\t0\t1\t5\n"
+        + "7\tvy\train\t2.96904\t0.285714\tattract\t1\t0\t1\t5\n",
+    }
+  })
+}
