@@ -1,15 +1,16 @@
 import ./samples { table_of }
 
 // Generated text has few words, so that pairs repeat.
-table Piece | text: Str | word: Str = "" | is_boundary: Bool = false {
-  heavy     | " heavy"  | "heavy"
-  capital   | " Heavy"  | "heavy"
-  rain      | " rain"   | "rain"
-  wrapped   | "\nrain"  | "rain"
-  fell      | ", fell"  | "fell"
-  stop      | "."       | _              | true
-  question  | "?\""     | _              | true
-  paragraph | "\n\n"    | _              | true
+table Piece | text: Str   | word: Str = "" | is_boundary: Bool = false {
+  heavy     | " heavy"    | "heavy"
+  capital   | " Heavy"    | "heavy"
+  rain      | " rain"     | "rain"
+  wrapped   | "\nrain"    | "rain"
+  fell      | ", fell"    | "fell"
+  stop      | "."         | _              | true
+  question  | "?\""       | _              | true
+  paragraph | "\n\n"      | _              | true
+  divider   | "\n* * *\n" | _              | true
 }
 
 type SmallWindow = Int where 1 <= it <= 4
@@ -70,4 +71,34 @@ test "it makes no difference where the lines are wrapped" (chunks: List<(Chunk, 
   wrapped = chunks.map(((chunk, is_last)) => "{chunk.text}{if is_last { "\n" } else { " " }}")
   text = wrapped.join("")
   expect corpus_of(text).pairs() == corpus_of(text.replace("\n", " ")).pairs()
+}
+
+// A line with no word is made of these.
+table Mark    | text: Str  | is_visible: Bool = true {
+  equals      | "="
+  hyphen      | "-"
+  box         | "─"
+  apostrophe  | "\u{2bc}"
+  space       | " "        | false
+  wide_space  | "\u{3000}" | false
+  soft_hyphen | "\u{ad}"   | false
+  control     | "\u{1}"    | false
+}
+
+test "a line with no word works like a blank one, just when it has three visible characters" {
+  // The semicolon is a stop only while the sentence with the Greek goes on.
+  (before, after) = ("βροχή heavy rain", "strong; wind")
+  (divided, whole) = (corpus_of("{before}\n\n{after}"), corpus_of("{before} {after}"))
+  for number in 0..Mark.all.size.pow(4) {
+    marks = List.filled_by(4, at => Mark.all[number / Mark.all.size.pow(at) % Mark.all.size])
+    line = marks.map(mark => mark.text).join("")
+    is_blank = marks.all(mark => mark is :space | :wide_space | :soft_hyphen)
+    expected = if is_blank or marks.count(mark => mark.is_visible) >= 3 { divided } else { whole }
+    expect (line, corpus_of("{before}\n{line}\n{after}").pairs()) == (line, expected.pairs())
+  }
+}
+
+test "a line that has a word doesn't divide, however many marks are around it" {
+  line = "{each("", "=== ")}{each("a", "1", "я")}{each("", " * * *")}"
+  expect corpus_of("heavy\n{line}\nrain").pairs() == corpus_of("heavy {line} rain").pairs()
 }

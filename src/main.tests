@@ -272,7 +272,17 @@ const other_ends: List<Text> = [
 const joining_marks: List<Text> = ["-", "\u{ad}", "\u{2011}"]
 const other_marks: List<Text> = ["_", "–", "—", "-.", "-\u{c}", "-\u{a0}"]
 const joining_gaps: List<Text> = ["\n", " \t\r\n\t "]
-const other_gaps: List<Text> = ["\n\n", "\n \t\n", "\n,\n", "\n\u{c}", "\r\r\n", "\n\u{2029}"]
+
+const other_gaps: List<Text> = [
+  "\n\n",
+  "\n \t\n",
+  "\n,\n",
+  "\n---\n",
+  "\n\u{c}",
+  "\r\r\n",
+  "\n\u{2029}",
+]
+
 const joining_starts: List<Text> = ["c", "Я"]
 const other_starts: List<Text> = ["1", "(c", "-c", ".c", "\u{301}c", "ʼc"]
 
