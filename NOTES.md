@@ -7,9 +7,6 @@
 - **Does word order matter?** We take it that it does: "heavy rain" and "rain heavy" are two pairs.
 - **Does the stop in "Dr. Smith" end a sentence?** Nothing can tell it from "Elm Dr. Heavy rain
   fell". The spec forbids crossing a boundary and doesn't forbid stopping early, so it does.
-- **Should layout end a sentence that has no stop?** Only a blank line does, or `--lines`. So a
-  heading or a list item is paired with the next line, even across "=====", "* * *" or a bare ">".
-  Any line with no words could end one, but that would cut text that has a comma on its own line.
 - **Is "in 1999.12 Heavy rain" a number, or a stop and a footnote?** We read a number, so words are
   paired across that stop. Ending the sentence there would split every decimal.
 - **Should lines of counts have to agree with each other?** Each is checked alone, so lines with
@@ -49,6 +46,10 @@
   it so far: `;` for Greek, `:` for Armenian, `|` for Devanagari, Bengali, Gurmukhi and Odia, and
   `::` or `፡፡` for Ethiopic.
 - A line that has only spaces and invisible formatting characters is blank.
+- A dividing line has no word and at least three visible characters. Spaces, control characters and
+  invisible formatting ones don't count. So a line with only ",", "--" or ">" ends no sentence.
+- A heading or a list item with no stop, blank line or dividing line after it is paired with the next
+  line, unless `--lines` is given.
 - In text, the ways of typing an accent, an apostrophe or a hyphen count as one, and a soft hyphen is
   dropped. Between letters or digits, ’, ‘, ʼ, ´, ＇ and a backtick are all apostrophes.
 - In counts, words are kept as they're spelled, and `--word` has to match exactly.

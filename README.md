@@ -18,9 +18,10 @@ The default is 1. Order matters, so "rain heavy" is another pair. The last four 
 pair's table: the pairings that have both words in their places, only the first, only the second,
 or neither. Wider windows overlap, so read their probabilities as a ranking and not as a strict test.
 
-A sentence ends at `.`, `!`, `?`, `…` or their like in other scripts, at a blank line, and at the
-end of a file. Add `--lines` if each line stands alone, as headlines do. Case is ignored. Text has
-to be UTF-8, and languages such as Chinese need spaces put between their words first.
+A sentence ends at `.`, `!`, `?`, `…` or their like in other scripts, at a blank line, at a
+dividing line such as `=====` or `* * *`, and at the end of a file. Add `--lines` if each line stands
+alone, as headlines do. Case is ignored. Text has to be UTF-8, and languages such as Chinese need
+spaces put between their words first.
 
 A word that's broken by a hyphen at the end of a line is counted whole, but not with `--lines` or
 across files. The hyphen is always dropped, so "well-" and then "known" count as "wellknown", apart

@@ -67,10 +67,21 @@ fn corpus_of(text: Str) -> Corpus {
   corpus
 }
 
-test "it makes no difference where the lines are wrapped" (chunks: List<(Chunk, Bool)>) {
+test "it makes no difference where the lines are wrapped, unless that makes a dividing line" (
+  chunks: List<(Chunk, Bool)>,
+) {
   wrapped = chunks.map(((chunk, is_last)) => "{chunk.text}{if is_last { "\n" } else { " " }}")
   text = wrapped.join("")
-  expect corpus_of(text).pairs() == corpus_of(text.replace("\n", " ")).pairs()
+  unwrapped = text.lines().map(line => if is_row_of_semicolons(line) { "!" } else { line })
+  expect corpus_of(text).pairs() == corpus_of(unwrapped.join(" ")).pairs()
+}
+
+fn is_row_of_semicolons(line: Str) -> Bool {
+  line.words().all(chunk => chunk == ";") and line.count(";") >= 3
+}
+
+test "a wrap that leaves three marks on a line makes a dividing line" {
+  expect corpus_of("1999\n; ; ;\n1999").pairs().is_empty()
 }
 
 // A line with no word is made of these.

@@ -9,10 +9,10 @@ pub type Token = word(Str) | boundary
 // The scripts of a sentence's words so far, apart from those in ASCII. Some marks depend on them.
 pub type Scripts = List<unicode.Script>
 
-// A sentence may go on in the next line, unless this one is blank. So this takes the scripts of the
-// one that's open before the line, and returns those of the one that's open after it.
+// A sentence may go on in the next line, unless this is a blank or dividing one. So this takes the
+// scripts of the sentence that's open before the line, and returns those of the one open after it.
 pub fn scan(line: Str, take open: Scripts, handle: fn(Token)) -> Scripts {
-  if looks_blank(line) {
+  if looks_blank(line) or is_dividing_line(line) {
     handle(:boundary)
     return []
   }
@@ -42,6 +42,21 @@ pub fn scan(line: Str, take open: Scripts, handle: fn(Token)) -> Scripts {
 
 fn looks_blank(line: Str) -> Bool {
   unicode.trim_where(line, c => c.is_space() or unicode.is_default_ignorable(c)).is_empty()
+}
+
+// Such as "=====" or "* * *". Text with one token on each line has shorter ones, such as "--".
+fn is_dividing_line(line: Str) -> Bool {
+  var visible = 0
+  for c in line.chars {
+    if is_word_char(c) { return false }
+    if is_visible(c) { visible += 1 }
+  }
+
+  visible >= 3
+}
+
+fn is_visible(c: Char) -> Bool {
+  not (c.is_space() or unicode.is_default_ignorable(c) or unicode.category(c) is :control)
 }
 
 // The first and last code points of each range, in turn.
