@@ -335,3 +335,42 @@ test "a dividing line ends a sentence, and a lone mark or two doesn't" with scen
     }
   })
 }
+
+fn warning(source: Str, line_number: Int, total: Int, first_total: Int) -> Text {
+  "collocate: {source}, line {line_number}: warning: "
+    + "the total is {total} here, but {first_total} on the first line of counts\n"
+}
+
+test "counts that were cut off are listed with a warning" with scenarios {
+  input = "heavy rain 30 1000 2000 1000000\n\nstrong wind 40 1000 2000 10000"
+  with_tool(() => {
+    expect run_command("counts --format tsv", input: input) == CommandResult {
+      stdout: header
+        + "1\theavy\train\t107.671\t3.29772e-25\tattract\t30\t970\t1970\t997030\n"
+        + "-\tstrong\twind\t-238.703\t1.00000\tavoid\t40\t960\t1960\t7040\n",
+      stderr: warning("standard input", 3, 10000, 1000000),
+    }
+  })
+}
+
+test "cells are added up and compared, even on a line that isn't listed" with scenarios {
+  with_tool(() => {
+    write_file("in", "heavy rain 8 2 2 88\nlight rain 3 7 7 83\nstrong wind 5 5 5 86\n")
+    expect run_command("counts in --cells --word rain --format tsv") == CommandResult {
+      stdout: header
+        + "1\theavy\train\t35.8267\t1.04635e-8\tattract\t8\t2\t2\t88\n"
+        + "2\tlight\train\t3.60385\t0.0600186\tattract\t3\t7\t7\t83\n",
+      stderr: warning("in", 3, 101, 100),
+    }
+  })
+}
+
+test "if a line is refused, there's no warning about the totals above it" with scenarios {
+  with_tool(() => {
+    expect run_command("counts", input: "a b 1 1 1 9\nc d 1 1 1 8\na b 1 1 1 7\n")
+      == CommandResult {
+        exit_code: 1,
+        stderr: "collocate: standard input, line 3: this pair is on an earlier line too\n",
+      }
+  })
+}
