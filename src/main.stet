@@ -117,7 +117,18 @@ fn print_ranking(pairs: [Pair], word: Text?, options: Options) {
   io.with_stdout(add => report.write(entries, options.format, add))
 }
 
+spec fn share_one_total(pairs: [Pair]) -> Bool {
+  every one in pairs, other in pairs { one.cells.total() == other.cells.total() }
+}
+
 fn run(options: Options) {
+  // Before counts are listed there's been one warning if their totals disagree, and otherwise none.
+  claim before print_ranking(pairs, _, _) {
+    if options.command is :counts(_) {
+      Log.line.calls.size == if share_one_total(pairs) { 0 } else { 1 }
+    }
+  }
+
   match options.command {
     :text(text_options) => {
       word = options.word.map(typed => tokens.normalize(typed))

@@ -374,3 +374,36 @@ test "if a line is refused, there's no warning about the totals above it" with s
       }
   })
 }
+
+// The two largest are the same number as floats.
+table Total | value: Int {
+  small     | 9
+  large     | 9223372036854775806
+  largest   | 9223372036854775807
+}
+
+test "one warning names the first total that differs, and otherwise there's none" (
+  totals: List<Total?>,
+  has_cells: Bool,
+) with scenarios {
+  choice = each("", "--word absent", "--min-count 3", "--top 1")
+  var input = "", counted = List<(Int, Int)>()
+  for at, line in totals {
+    if line is some(total) {
+      input.add("a b{at} 2 3 4 {if has_cells { total.value - 9 } else { total.value }}")
+      counted.push((at + 1, total.value))
+    }
+
+    input.add("\n")
+  }
+
+  expected = match counted.first_where(((_, total)) => total != counted[0].1) {
+    some((line_number, total)) => warning("standard input", line_number, total, counted[0].1)
+    none => ""
+  }
+
+  with_tool(() => {
+    outcome = run_command("counts {choice} {if has_cells { "--cells" } else { "" }}", input: input)
+    expect (outcome.exit_code, outcome.stderr) == (0, expected)
+  })
+}
