@@ -9,13 +9,12 @@
   fell". The spec forbids crossing a boundary and doesn't forbid stopping early, so it does.
 - **Is "in 1999.12 Heavy rain" a number, or a stop and a footnote?** We read a number, so words are
   paired across that stop. Ending the sentence there would split every decimal.
-- **Should lines of counts have to agree with each other?** Each is checked alone, so lines with
-  different totals are ranked together. A file that's cut off inside its last number gets a wrong
-  score with no warning. Asking for one total would catch that, but refuse mixed collections.
 - **Is a broken word mended across an invisible character?** It isn't, since only accents, spaces and
   tabs are allowed around the break. So a direction mark or a zero-width joiner next to the hyphen,
   or at the start of the next line, leaves two words. So do a no-break space there, and a soft
   hyphen next to a plain one.
+- **What if the warning about totals can't be written?** If standard error is closed or its disk is
+  full, the counts are still listed and the exit code is still 0.
 - **Which other spellings are one word?** These are counted apart: "STRASSE" and "Straße", Turkish
   "Işık" and "ışık", "ﬁnal" with a ligature and "final", and a word with and without a zero-width
   joiner or non-joiner. Merging most of them is right only in some languages.
@@ -31,6 +30,7 @@
 7. Every pair that the options allow is listed once, and `--top` keeps the start of that list.
 8. Breaking a word between two letters, with a hyphen and a new line, never changes the list, unless
    `--lines` is given.
+9. Counts whose totals disagree are never listed without a warning.
 
 ## Other rules that a user would notice
 - A word is a run of letters and digits. It may have an apostrophe or a hyphen inside it, and a
@@ -57,6 +57,7 @@
 - From text, only pairs that appear together at least once are listed.
 - A line of counts that has tabs is split only at those, so its words may have spaces. Blank lines
   are skipped. There are no comments or header lines, and a pair that's given twice is refused.
+- The warning about totals comes before the list. If a line is refused, only that error is written.
 - A byte-order mark is dropped from the start of any line, so files can be joined with `cat`.
 - Scores that agree to six digits tie. Then the other score decides, then the higher joint count,
   and then the words, by code point. Tied pairs still get different ranks.

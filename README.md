@@ -37,6 +37,11 @@ Each line is `FIRST SECOND BOTH FIRST_TOTAL SECOND_TOTAL TOTAL`, split by spaces
        1  heavy  rain            242382  7.31530e-52636  attract   30000      970000      1970000  9997030000
        -  the    of          -3.77118e7         1.00000  avoid         0   600000000    300000000  9100000000
 
+If the lines' totals aren't all equal, as when a file was cut off, one warning on standard error names
+the first line that differs from the first line of counts, and gives both totals. Every line is
+compared, even one that isn't listed. The list and the exit code don't change, so collections can
+still be mixed.
+
 ## Reading the list
 
 - `fisher_p` is the probability of at least that many joint appearances, given the table's totals.
@@ -56,7 +61,9 @@ Proved:
   second follows the first within the window, with no boundary between them. Each pair's table sorts
   all the text's pairings into its four cells, once each. No sentence runs on into the next file.
 - Given a line's fields, its counts are accepted just when some table has them and the pair is new.
-  The pair then gets that table. One line's totals aren't compared with another's.
+  The pair then gets that table.
+- By the time that counts are listed, one line has been logged to standard error if the accepted
+  lines' totals aren't all equal, and none if they are.
 - Whether words attract or avoid each other is decided exactly. Only those that attract are given a
   rank, and only those that avoid each other get a minus sign.
 - Nothing is above a partner except partners whose chosen score, as computed to six digits, is at
@@ -79,5 +86,6 @@ Only tested:
   `--lines`, and which spellings are the same word. A boundary that isn't found isn't respected.
 - Mending broken words, and that it never joins words from different sentences.
 - Splitting a line of counts into fields.
+- What the warning about totals says, including which line it names.
 - Breaking ties, and the order among the independent pairs and among the avoiding ones.
 - Reading the files, passing the options and the pairs from one step to the next, and printing.

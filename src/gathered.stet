@@ -26,15 +26,26 @@ pub fn Problem.message(self) -> Text {
   }
 }
 
-pub type Gathered { layout: Layout, tables: Map<(Text, Text), Table> }
+// A line whose grand total isn't that of the first line of counts.
+pub data Mismatch { line_number: Int, total: Count, first_total: Count }
+
+pub type Gathered {
+  layout: Layout,
+  tables: Map<(Text, Text), Table>,
+  first_total: Count? = none,
+  pub readonly mismatch: Mismatch? = none,  // The earliest one.
+}
+  claim @first_total == @tables.entry_list().first().map(entry => entry.value.total())
+  claim (@mismatch is none)
+    == every entry in @tables.entry_list() { @first_total == entry.value.total() }
 
 pub fn Gathered.new(layout: Layout) -> Gathered { Gathered { layout, tables: Map() } }
 
-pub fn Gathered.add_line(edit self, line: Str) {
+pub fn Gathered.add_line(edit self, line: Str, line_number: Int) {
   // A line is accepted if it's blank, or gives a possible table to a pair that has none yet.
   claim succeeds == (line.is_blank() or any cells: Table { gives(old self, fields(line), cells) })
 
-  // That table is added, and nothing else changes.
+  // That table is added, and the earlier ones don't change.
   claim @layout == old @layout
   claim if fails or line.is_blank() {
     identical(@tables, old @tables)
@@ -53,6 +64,12 @@ pub fn Gathered.add_line(edit self, line: Str) {
   words: (Text, Text) = (first, second)
   if @tables.has(words) { fail Problem.repeated_pair }
   @tables[words] = cells
+
+  first_total = @first_total else cells.total()
+  @first_total = first_total
+  if @mismatch is none and cells.total() != first_total {
+    @mismatch = Mismatch { line_number, total: cells.total(), first_total }
+  }
 }
 
 spec fn gives(before: Gathered, columns: [Str], cells: Table) -> Bool {

@@ -2,7 +2,7 @@ import ./samples { table_of }
 
 fn read(layout: Layout, lines: [Str]) -> Gathered {
   var gathered = Gathered(layout)
-  for line in lines { gathered.add_line(line) }
+  for at, line in lines { gathered.add_line(line, at + 1) }
   gathered
 }
 

@@ -3,9 +3,9 @@ import cli
 import io
 import system
 import unicode
-import ./contingency { Count }
+import ./contingency { Count, Table }
 import ./corpus { Corpus }
-import ./gathered { Gathered }
+import ./gathered { Gathered, Mismatch }
 import ./mender { Mender }
 import ./pairings { Window }
 import ./ranking { Measure, Pair }
@@ -52,10 +52,14 @@ TextOptions is cli.Cli { files as "FILE", window as "-w --window" }
 CountsOptions is cli.Cli { file as "FILE" }
 
 type BadLine { reason: Text }
-type BadInput { source: Text, line_number: Int, reason: Text }
+type BadInput { place: Text, reason: Text }
+
+fn place_in(file: cli.File?, line_number: Int) -> Text {
+  "{file?.text() else "standard input"}, line {line_number}"
+}
 
 // Reads standard input if there's no file. Adds the place to any BadLine that `handle` fails with.
-fn for_each_line(file: cli.File?, handle: fn(Str) fails BadLine) {
+fn for_each_line(file: cli.File?, handle: fn(Str, Int) fails BadLine) {
   var line_number = 0
   io.reader_or_stdin(file?.path()).each_line(bytes => {
     line_number += 1
@@ -63,9 +67,9 @@ fn for_each_line(file: cli.File?, handle: fn(Str) fails BadLine) {
 
     // Files that were joined leave their byte-order marks at the start of later lines.
     (_, unmarked) = unicode.split_prefix_where(line, c => c == '\u{feff}')
-    handle(unmarked)
+    handle(unmarked, line_number)
   }) catch BadLine { reason } {
-    fail BadInput { source: file?.text() else "standard input", line_number, reason }
+    fail BadInput { place: place_in(file, line_number), reason }
   }
 }
 
@@ -86,7 +90,7 @@ fn read_text(options: TextOptions) -> Corpus {
     invariant corpus.is_between_sentences(text.history)
 
     var mender = Mender()
-    for_each_line(file, line => if options.lines {
+    for_each_line(file, (line, _) => if options.lines {
       text.add_line(line)
       text.end_sentence()
     } else {
@@ -102,11 +106,17 @@ fn read_text(options: TextOptions) -> Corpus {
 
 fn read_counts(options: CountsOptions) -> Gathered {
   var counts = Gathered(if options.cells { :cells } else { :totals })
-  for_each_line(options.file?.file(), line => {
-    counts.add_line(line) catch problem { fail BadLine { reason: problem.message() } }
+  for_each_line(options.file?.file(), (line, line_number) => {
+    counts.add_line(line, line_number) catch problem { fail BadLine { reason: problem.message() } }
   })
 
   counts
+}
+
+fn warn_of(mismatch: Mismatch, file: cli.File?) {
+  message = "{place_in(file, mismatch.line_number)}: warning: "
+    + "the total is {mismatch.total} here, but {mismatch.first_total} on the first line of counts"
+  Log.line("collocate: {system.unquoted_line(message)}")
 }
 
 fn print_ranking(pairs: [Pair], word: Text?, options: Options) {
@@ -118,7 +128,11 @@ fn print_ranking(pairs: [Pair], word: Text?, options: Options) {
 }
 
 spec fn share_one_total(pairs: [Pair]) -> Bool {
-  every one in pairs, other in pairs { one.cells.total() == other.cells.total() }
+  every one in pairs, other in pairs { sum_of(one.cells) == sum_of(other.cells) }
+}
+
+spec fn sum_of(cells: Table) -> Int {
+  cells.both + cells.first_only + cells.second_only + cells.neither
 }
 
 fn run(options: Options) {
@@ -134,8 +148,11 @@ fn run(options: Options) {
       word = options.word.map(typed => tokens.normalize(typed))
       print_ranking(read_text(text_options).pairs(), word, options)
     }
-    :counts(counts_options) =>
-      print_ranking(read_counts(counts_options).pairs(), options.word, options)
+    :counts(counts_options) => {
+      counts = read_counts(counts_options)
+      if counts.mismatch is some(mismatch) { warn_of(mismatch, counts_options.file?.file()) }
+      print_ranking(counts.pairs(), options.word, options)
+    }
   }
 }
 
@@ -147,7 +164,7 @@ fn main() -> u8 {
   options = cli.read<Options>("collocate") catch e { return cli.report(e) }
   run(options) catch failure {
     return match failure {
-      BadInput(bad) => complain(1, "{bad.source}, line {bad.line_number}: {bad.reason}")
+      BadInput(bad) => complain(1, "{bad.place}: {bad.reason}")
       io.Error(e) => complain(2, "{e}")
     }
   }

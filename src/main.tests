@@ -7,9 +7,9 @@ const header = "rank\tfirst\tsecond\tlog_likelihood\tfisher_p\trelation\t"
   + "both\tfirst_only\tsecond_only\tneither\n"
 
 // Runs a command that has to succeed, and returns the rank and the words of each row.
-fn ranked(arguments: Str, input: Str = "") -> List<Text> {
+fn ranked(arguments: Str, input: Str = "", stderr: Str = "") -> List<Text> {
   outcome = run_command("{arguments} --format tsv", input: input)
-  expect (outcome.exit_code, outcome.stderr) == (0, "")
+  expect (outcome.exit_code, outcome.stderr) == (0, stderr)
   outcome.stdout.lines()[1..].map(row => row.split('\t').list()[..3].join(" "))
 }
 
@@ -20,6 +20,7 @@ test "gathered counts are scored and ranked" with scenarios {
       stdout: header
         + "1\theavy\train\t19.3910\t2.37827e-5\tattract\t8\t2\t12\t78\n"
         + "-\tstrong\train\t-13.8629\t1.00000\tavoid\t0\t5\t5\t0\n",
+      stderr: warning("in", 2, 100, 10),
     }
   })
 }
@@ -68,10 +69,11 @@ test "a Greek question ends its sentence, even if it began on an earlier line" w
 
 test "either score can order the list" with scenarios {
   input = "rare pair 1 0 0 99\ncommon pair 120 80 88 112\n"
+  stderr = warning("standard input", 2, 400, 100)
   with_tool(() => {
-    expect ranked("counts --cells", input) == ["1 rare pair", "2 common pair"]
-    expect ranked("counts --cells - --by fisher", input) == ["1 common pair", "2 rare pair"]
-    expect ranked("counts --cells --by fisher --top 1", input) == ["1 common pair"]
+    expect ranked("counts --cells", input, stderr) == ["1 rare pair", "2 common pair"]
+    expect ranked("counts --cells - --by fisher", input, stderr) == ["1 common pair", "2 rare pair"]
+    expect ranked("counts --cells --by fisher --top 1", input, stderr) == ["1 common pair"]
   })
 }
 
