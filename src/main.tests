@@ -409,3 +409,23 @@ test "one warning names the first total that differs, and otherwise there's none
     expect (outcome.exit_code, outcome.stderr) == (0, expected)
   })
 }
+
+test "a ligature counts as its letters, in the text and in --word" with scenarios {
+  input = "The ﬁnal score. The final score. The oﬃce staﬀ.\n"
+  with_tool(() => {
+    expect run_command("text --word {each("ﬁnal", "final")} --format tsv", input: input)
+      == CommandResult {
+        stdout: header
+          + "1\tfinal\tscore\t7.63817\t0.0666667\tattract\t2\t0\t0\t4\n"
+          + "2\tthe\tfinal\t3.81909\t0.200000\tattract\t2\t1\t0\t3\n",
+      }
+  })
+}
+
+test "gathered words keep their ligatures" with scenarios {
+  input = "ﬁnal score 2 2 2 9\nfinal score 1 1 1 9\n"
+  with_tool(() => {
+    expect ranked("counts", input) == ["1 ﬁnal score", "2 final score"]
+    expect ranked("counts --word ﬁnal", input) == ["1 ﬁnal score"]
+  })
+}
