@@ -127,6 +127,30 @@ test "every capital counts as its small letter, anywhere in a word" {
   }
 }
 
+test "every Latin ligature is split and counted like the letters that Unicode gives for it" {
+  ligature = Char.of(u32(each(0xfb00..=0xfb06))) else panic("it's a character")
+  letters = unicode.nfkd("{ligature}")
+  for before in ["", "O", "é", "1", "a-", "a."] {
+    for after in ["", "X", "\u{301}", "\u{307}", "'s", ".", ".a."] {
+      expect split("{before}{ligature}{after}") == split("{before}{letters}{after}")
+    }
+  }
+}
+
+test "the other spellings that Unicode relates are still counted apart" {
+  (one, other) = each(
+    ("STRASSE", "Straße"),
+    ("Işık", "ışık"),
+    ("a\u{200d}b", "ab"),
+    ("ſt", "st"),
+    ("ĳs", "ijs"),
+    ("ﬓ", "մն"),
+    ("ａ", "a"),
+  )
+
+  expect normalize(one) != normalize(other)
+}
+
 test "a letter that's invisible isn't a word" { expect split("a \u{3164} b") == "a b" }
 
 test "no word is empty, or holds a mark that always ends a sentence" (line: Text) {
