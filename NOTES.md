@@ -16,8 +16,8 @@
 - **What if the warning about totals can't be written?** If standard error is closed or its disk is
   full, the counts are still listed and the exit code is still 0.
 - **Which other spellings are one word?** These are counted apart: "STRASSE" and "Straße", Turkish
-  "Işık" and "ışık", "ﬁnal" with a ligature and "final", and a word with and without a zero-width
-  joiner or non-joiner. Merging most of them is right only in some languages.
+  "Işık" and "ışık", and a word with and without a zero-width joiner or non-joiner.
+  Merging most of them is right only in some languages.
 
 ## Rules that must always hold
 1. Two words from different sentences are never counted as a pair, or joined into one word.
@@ -52,6 +52,7 @@
   line, unless `--lines` is given.
 - In text, the ways of typing an accent, an apostrophe or a hyphen count as one, and a soft hyphen is
   dropped. Between letters or digits, ’, ‘, ʼ, ´, ＇ and a backtick are all apostrophes.
+- In text and its `--word`, the ligatures ﬀ, ﬁ, ﬂ, ﬃ, ﬄ, ﬅ and ﬆ count and are shown as plain letters.
 - In counts, words are kept as they're spelled, and `--word` has to match exactly.
 - In text, "İ" counts as "i", and a Greek sigma is shown as "σ" or "ς" by its place in the word.
 - From text, only pairs that appear together at least once are listed.

@@ -164,6 +164,12 @@ pub fn normalize(word: Str) -> Text {
     match c {
       _ if is_apostrophe(c) => plain.push('\'')
       _ if is_hyphen(c) => plain.push('-')
+      'ﬀ' => plain.add("ff")
+      'ﬁ' => plain.add("fi")
+      'ﬂ' => plain.add("fl")
+      'ﬃ' => plain.add("ffi")
+      'ﬄ' => plain.add("ffl")
+      'ﬅ' | 'ﬆ' => plain.add("st")
       // `lower` would give this a second dot, however the first was typed.
       'İ' => plain.push('i')
       '\u{307}' if plain.ends_with("I") or plain.ends_with("i") => {}
