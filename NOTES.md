@@ -1,23 +1,12 @@
 # Notes
 
 ## Open questions about the spec
-- **What do gathered counts look like?** The spec gives no format. A line holds two words, their
-  joint count, each word's total and the grand total, as corpus tools usually publish them. With
-  `--cells` it holds the table's four cells instead.
-- **Does word order matter?** We take it that it does: "heavy rain" and "rain heavy" are two pairs.
-- **Does the stop in "Dr. Smith" end a sentence?** Nothing can tell it from "Elm Dr. Heavy rain
-  fell". The spec forbids crossing a boundary and doesn't forbid stopping early, so it does.
-- **Is "in 1999.12 Heavy rain" a number, or a stop and a footnote?** We read a number, so words are
-  paired across that stop. Ending the sentence there would split every decimal.
 - **Is a broken word mended across an invisible character?** It isn't, since only accents, spaces and
   tabs are allowed around the break. So a direction mark or a zero-width joiner next to the hyphen,
   or at the start of the next line, leaves two words. So do a no-break space there, and a soft
   hyphen next to a plain one.
 - **What if the warning about totals can't be written?** If standard error is closed or its disk is
   full, the counts are still listed and the exit code is still 0.
-- **Which other spellings are one word?** These are counted apart: "STRASSE" and "Straße", Turkish
-  "Işık" and "ışık", and a word with and without a zero-width joiner or non-joiner.
-  Merging most of them is right only in some languages.
 
 ## Rules that must always hold
 1. Two words from different sentences are never counted as a pair, or joined into one word.
@@ -33,6 +22,7 @@
 9. Counts whose totals disagree are never listed without a warning.
 
 ## Other rules that a user would notice
+- Word order matters: "heavy rain" and "rain heavy" are two pairs.
 - A word is a run of letters and digits. It may have an apostrophe or a hyphen inside it, and a
   comma or a stop between the digits 0 to 9 ("1,000", "3.14"). Other punctuation only separates
   words, as do control characters that don't break a line.
@@ -41,6 +31,8 @@
   counts, and so does a soft one, but a dash doesn't. Errors number the lines as the file does.
 - Stops between single letters ("U.S.A.", "e.g.") are inside the word, but the last ends the sentence.
   `--word` takes a word as it's listed, so it's `--word U.S.A`, with no stop after it.
+- The stop in "Dr. Smith" ends a sentence, since nothing can tell it from "Elm Dr. Heavy rain fell".
+- "1999.12" is a number, even where it's a stop and a footnote, so words are paired across it.
 - A form feed, a lone carriage return and Unicode's other line and paragraph separators end a sentence.
 - A mark that's often typed for a script's stop ends a sentence that has a letter of that script in
   it so far: `;` for Greek, `:` for Armenian, `|` for Devanagari, Bengali, Gurmukhi and Odia, and
@@ -53,9 +45,13 @@
 - In text, the ways of typing an accent, an apostrophe or a hyphen count as one, and a soft hyphen is
   dropped. Between letters or digits, ’, ‘, ʼ, ´, ＇ and a backtick are all apostrophes.
 - In text and its `--word`, the ligatures ﬀ, ﬁ, ﬂ, ﬃ, ﬄ, ﬅ and ﬆ count and are shown as plain letters.
+- Other spellings are counted apart, such as "STRASSE" and "Straße", Turkish "Işık" and "ışık", and a
+  word with and without a zero-width joiner or non-joiner.
 - In counts, words are kept as they're spelled, and `--word` has to match exactly.
 - In text, "İ" counts as "i", and a Greek sigma is shown as "σ" or "ς" by its place in the word.
 - From text, only pairs that appear together at least once are listed.
+- A line of counts holds two words, their joint count, each word's total and the grand total. With
+  `--cells` it holds the two words and the table's four cells.
 - A line of counts that has tabs is split only at those, so its words may have spaces. Blank lines
   are skipped. There are no comments or header lines, and a pair that's given twice is refused.
 - The warning about totals comes before the list. If a line is refused, only that error is written.
