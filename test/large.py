@@ -46,6 +46,13 @@ def check_text():
     assert scores == sorted(scores, reverse=True)
 
 
+def check_broken_word():
+    """One word that runs over a million lines, and then a dividing line of a million marks."""
+    pieces = ["ab"] * 1_000_000
+    text = "so " + "-\n".join(pieces) + "\n" + "=" * 1_000_000 + "\nrain"
+    assert [row[1:3] for row in rows_of(["text"], text)] == [["so", "".join(pieces)]]
+
+
 def check_counts():
     """200,000 pairs from a collection of a trillion pairings."""
     total = 10**12
@@ -64,4 +71,5 @@ def check_counts():
 
 
 check_text()
+check_broken_word()
 check_counts()
