@@ -84,7 +84,7 @@ Only tested:
   sums on smaller tables.
 - Finding the words and the sentence boundaries in each line, passing them on to be counted,
   `--lines`, and which spellings are the same word. A boundary that isn't found isn't respected.
-- Mending broken words, and that it never joins words from different sentences.
+- Mending broken words, and that it never joins words from different sentences or files.
 - Splitting a line of counts into fields.
 - What the warning about totals says, including which line it names.
 - Breaking ties, and the order among the independent pairs and among the avoiding ones.
