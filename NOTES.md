@@ -1,12 +1,7 @@
 # Notes
 
 ## Open questions about the spec
-- **Is a broken word mended across an invisible character?** It isn't, since only accents, spaces and
-  tabs are allowed around the break. So a direction mark or a zero-width joiner next to the hyphen,
-  or at the start of the next line, leaves two words. So do a no-break space there, and a soft
-  hyphen next to a plain one.
-- **What if the warning about totals can't be written?** If standard error is closed or its disk is
-  full, the counts are still listed and the exit code is still 0.
+None.
 
 ## Rules that must always hold
 1. Two words from different sentences are never counted as a pair, or joined into one word.
@@ -19,7 +14,10 @@
 7. Every pair that the options allow is listed once, and `--top` keeps the start of that list.
 8. Breaking a word between two letters, with a hyphen and a new line, never changes the list, unless
    `--lines` is given.
-9. Counts whose totals disagree are never listed without a warning.
+9. Counts whose totals disagree are never listed without a warning, unless it can't be written.
+10. Grouping never adds, loses or doubles a pairing. A pair's forms add up to its `both`, and its four
+    cells add up to the same total as without `--headwords`.
+11. Hiding a word never changes the table or the scores of any pair that's listed, or their order.
 
 ## Other rules that a user would notice
 - Word order matters: "heavy rain" and "rain heavy" are two pairs.
@@ -29,6 +27,9 @@
 - A word is broken just where a line ends with a letter, any accents and one hyphen, and the next
   line starts with a letter. Spaces and tabs around the break are ignored. Any script's hyphen
   counts, and so does a soft one, but a dash doesn't. Errors number the lines as the file does.
+- A broken word isn't mended across an invisible character. So a direction mark or a zero-width
+  joiner next to the hyphen, or at the start of the next line, leaves two words. So do a no-break
+  space there, and a soft hyphen next to a plain one.
 - Stops between single letters ("U.S.A.", "e.g.") are inside the word, but the last ends the sentence.
   `--word` takes a word as it's listed, so it's `--word U.S.A`, with no stop after it.
 - The stop in "Dr. Smith" ends a sentence, since nothing can tell it from "Elm Dr. Heavy rain fell".
@@ -55,6 +56,8 @@
 - A line of counts that has tabs is split only at those, so its words may have spaces. Blank lines
   are skipped. There are no comments or header lines, and a pair that's given twice is refused.
 - The warning about totals comes before the list. If a line is refused, only that error is written.
+- If the warning can't be written, as when standard error is closed or its disk is full, the counts
+  are still listed and the exit code is still 0.
 - A byte-order mark is dropped from the start of any line, so files can be joined with `cat`.
 - Scores that agree to six digits tie. Then the other score decides, then the higher joint count,
   and then the words, by code point. Tied pairs still get different ranks.
@@ -63,3 +66,15 @@
 - A table with an empty row or column scores 0, with a probability of 1.
 - A control character in a word is shown as U+FFFD.
 - In a table, a word that's over 40 columns wide is shown whole, and pushes only its own row out of line.
+- A word that counts as itself, though it's given as a form, is also just itself to `--word` and
+  `--hide`. So hiding "leaves" hides neither "leaf" nor "leave", if it's given under both.
+- Headwords don't chain. With "find found" and "found founded", "founded" counts as "found".
+- In text, an entry in a list has to be one whole word with no punctuation around it, so "don't" and
+  "u.s.a" are fine, but "u.s.a.", "rains," and a hidden "of the" are refused. Invisible characters
+  that `--word` would drop, such as a direction mark, may be around it.
+- In counts, a hidden word may have spaces or punctuation, and no entry that's UTF-8 is refused.
+- In both lists, blank lines, CRLF and byte-order marks are treated as in counts, and so is a stray
+  carriage return or form feed at either end of a line, which is ignored.
+- The headwords are read first, then the hidden words, and then the input. The first fault is the one
+  that's reported. A list has to be a file, and can't be `-`.
+- Forms with the same count are ordered by their first word and then their second, by code point.
