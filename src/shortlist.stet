@@ -5,7 +5,12 @@ import ./ranking { Entry, Measure, Pair, is_ranked, may_be_above }
 
 pub type Top = Int where it >= 1, "has to be at least 1"
 
-pub data Selection { min_count: Count = 0, word: Text? = none, top: Top? = none }
+pub data Selection {
+  min_count: Count = 0,
+  word: Text? = none,
+  hidden: Set<Text> = Set(),
+  top: Top? = none,
+}
 
 // Scores the pairs that the selection asks for, and returns them with the strongest first.
 pub fn choose(pairs: [Pair], selection: Selection, measure: Measure) -> List<Entry> {
@@ -30,6 +35,8 @@ pub fn choose(pairs: [Pair], selection: Selection, measure: Measure) -> List<Ent
 spec fn is_wanted(pair: Pair, selection: Selection) -> Bool {
   pair.cells.both >= selection.min_count
     and (selection.word is none or selection.word == pair.first or selection.word == pair.second)
+    and (selection.word == pair.first or not selection.hidden.has(pair.first))
+    and (selection.word == pair.second or not selection.hidden.has(pair.second))
 }
 
 // The list is as long as the limit allows, and is drawn from the wanted pairs, with none used
@@ -48,8 +55,11 @@ spec fn pairs_of(entries: [Entry]) -> [Pair] { entries.map(entry => entry.pair) 
 
 fn Selection.allows(self, pair: Pair) -> Bool {
   if @word is some(word) and pair.first != word and pair.second != word { return false }
-  pair.cells.both >= @min_count
+  pair.cells.both >= @min_count and not @hides(pair.first) and not @hides(pair.second)
 }
+
+// The word that's asked for is never hidden, so that one list serves for every word.
+fn Selection.hides(self, word: Str) -> Bool { @hidden.has(word) and @word != word }
 
 type Shortlist {
   selection: Selection,

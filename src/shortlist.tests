@@ -16,6 +16,19 @@ test "pairs are chosen by their joint count, and by either word" {
   expect selected(pairs, Selection { word: "rain" }) == pairs[..2]
 }
 
+test "a hidden word hides its pairs, unless it's the word that's asked for" {
+  pairs = [
+    Pair { first: "of", second: "the", cells: table_of(4, 0, 0, 9) },
+    Pair { first: "of", second: "of", cells: table_of(3, 0, 0, 9) },
+    Pair { first: "lot", second: "of", cells: table_of(2, 0, 0, 9) },
+    Pair { first: "heavy", second: "rain", cells: table_of(1, 0, 0, 9) },
+  ]
+
+  hidden = Set.of(["of", "the"].map(word => "{word}"))
+  expect selected(pairs, Selection { hidden, top: 1 }) == pairs[3..]
+  expect selected(pairs, Selection { hidden, word: "of" }) == pairs[1..3]
+}
+
 type SmallTop = Int where 1 <= it <= 4
 
 test "the top few are the start of the whole ranking" (
@@ -66,4 +79,22 @@ test "any options give what filtering, sorting and then cutting would" (
   selection = Selection { min_count, word: word.map(spelling => "{spelling.name}"), top }
   expect selected(samples.map(sample => sample.pair()), selection, measure)
     == model_order(wanted, measure).first_items(top else wanted.size)
+}
+
+test "hiding a word only takes its rows out of the ranking, before that's cut" (
+  samples: List<Sample>,
+  hidden: Spelling,
+  word: Spelling?,
+  top: SmallTop?,
+  measure: Measure,
+) {
+  pairs = samples.map(sample => sample.pair())
+  plain = Selection { word: word.map(spelling => "{spelling.name}") }
+  kept = choose(pairs, plain, measure).filter(
+    entry => word == hidden
+      or (entry.pair.first != hidden.name and entry.pair.second != hidden.name)
+  )
+
+  hiding = Selection { ..plain, hidden: Set.of(["{hidden.name}"]), top }
+  expect choose(pairs, hiding, measure) == kept.first_items(top else kept.size)
 }
