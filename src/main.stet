@@ -16,10 +16,11 @@ import ./tokens
 // Ranks pairs of words by how much more often they appear together than chance predicts.
 data Options {
   measure: Measure = :likelihood,  // the score to rank by
-  top: Top?,                       // show only the first N pairs
-  min_count: Count = 0,            // show only pairs that appear together at least N times
-  word: Text?,                     // show only pairs that have this word
-  format: Format = :table,         // aligned columns, or tab-separated values
+  top: Top?,  // show only the first N pairs
+  min_count: Count = 0,  // show only pairs that appear together at least N times
+  word: Text?,  // show only pairs that have this word
+  hide: cli.File?,  // don't show pairs that have a word in this list, one on each line
+  format: Format = :table,  // aligned columns, or tab-separated values
   command: Command,
 }
 
@@ -44,6 +45,7 @@ Options is cli.Cli {
   measure as "--by",
   top as "-n --top",
   word as "--word WORD",
+  hide as "--hide FILE",
   format as "--format",
   command as "COMMAND"
 }
@@ -71,6 +73,24 @@ fn for_each_line(file: cli.File?, handle: fn(Str, Int) fails BadLine) {
   }) catch BadLine { reason } {
     fail BadInput { place: place_in(file, line_number), reason }
   }
+}
+
+// Passes on the lines that aren't blank. A list that wasn't given has none.
+fn for_each_line_of_list(list: cli.File?, handle: fn(Str) fails BadLine) {
+  if list is none { return }
+  for_each_line(list, (line, _) => if not line.is_blank() { handle(line.trim()) })
+}
+
+// An entry that isn't one word could never match anything in a text.
+fn word_of(entry: Str) -> Text {
+  tokens.normalize_if_word(entry)
+    else fail BadLine { reason: "\"{entry}\" isn't one word with no punctuation around it" }
+}
+
+fn read_hidden(list: cli.File?, counted_as: fn(Str) -> Text fails BadLine) -> Set<Text> {
+  var hidden = Set<Text>()
+  for_each_line_of_list(list, entry => hidden.add(counted_as(entry)))
+  hidden
 }
 
 fn read_text(options: TextOptions) -> Corpus {
@@ -119,10 +139,10 @@ fn warn_of(mismatch: Mismatch, file: cli.File?) {
   Log.line("collocate: {system.unquoted_line(message)}")
 }
 
-fn print_ranking(pairs: [Pair], word: Text?, options: Options) {
+fn print_ranking(pairs: [Pair], word: Text?, take hidden: Set<Text>, options: Options) {
   claim before report.write(listed, _, _) { ranking.is_ranked(listed, options.measure) }
 
-  selection = Selection { min_count: options.min_count, word, top: options.top }
+  selection = Selection { min_count: options.min_count, word, hidden, top: options.top }
   entries = shortlist.choose(pairs, selection, options.measure)
   io.with_stdout(add => report.write(entries, options.format, add))
 }
@@ -137,7 +157,7 @@ spec fn sum_of(cells: Table) -> Int {
 
 fn run(options: Options) {
   // Before counts are listed there's been one warning if their totals disagree, and otherwise none.
-  claim before print_ranking(pairs, _, _) {
+  claim before print_ranking(pairs, _, _, _) {
     if options.command is :counts(_) {
       Log.line.calls.size == if share_one_total(pairs) { 0 } else { 1 }
     }
@@ -146,12 +166,14 @@ fn run(options: Options) {
   match options.command {
     :text(text_options) => {
       word = options.word.map(typed => tokens.normalize(typed))
-      print_ranking(read_text(text_options).pairs(), word, options)
+      hidden = read_hidden(options.hide, word_of)
+      print_ranking(read_text(text_options).pairs(), word, hidden, options)
     }
     :counts(counts_options) => {
+      hidden = read_hidden(options.hide, entry => entry)
       counts = read_counts(counts_options)
       if counts.mismatch is some(mismatch) { warn_of(mismatch, counts_options.file?.file()) }
-      print_ranking(counts.pairs(), options.word, options)
+      print_ranking(counts.pairs(), options.word, hidden, options)
     }
   }
 }

@@ -155,6 +155,18 @@ fn is_one_letter(text: Str) -> Bool {
     and unicode.is_letter(letter)
 }
 
+// Returns the normal form of a word that was typed by itself, or none if it isn't one whole word.
+pub fn normalize_if_word(typed: Str) -> Text? {
+  (_, rest) = unicode.split_prefix_where(typed, c => not is_word_char(c))
+
+  // Initials such as "u.s.a" are only one word when a stop follows them, as it does in a text.
+  found = rest[..word_size(rest + ".")]
+
+  // Comparing the normal forms allows invisible characters around the word, and nothing else.
+  normal = normalize(found)
+  if not found.is_empty() and normal == normalize(typed) { normal } else { none }
+}
+
 // Returns the form under which a word is counted, which is the same however it was typed.
 pub fn normalize(word: Str) -> Text {
   if word.bytes.all(byte => byte.is_letter()) { return word.lower_ascii() }

@@ -203,3 +203,37 @@ test "no letter, digit or sentence's end is lost from any short line" {
     expect (line, found) == (line, if divides { "|" } else { expected })
   }
 }
+
+test "a word that's typed by itself has to be whole, with no punctuation around it" {
+  (typed, normal) = each(
+    ("Rain", "rain"),
+    ("ﬁnd", "find"),
+    ("Don’t", "don't"),
+    ("U.S.A", "u.s.a"),
+    ("well\u{2010}known", "well-known"),
+    ("1,000.5", "1,000.5"),
+    ("\u{200f}גשם\u{200f}", "גשם"),
+  )
+
+  expect normalize_if_word(typed) == normal
+  expect normalize_if_word("{typed}{each(",", ".", "'", "-", " the", "\u{200b}the")}") is none
+  expect normalize_if_word("{each("(", ".", "'", "-", "\u{301}", "\u{a0}")}{typed}") is none
+}
+
+test "marks alone aren't a word, and nor are two words with no space between them" {
+  typed = each("", "->", "\u{2bc}", "\u{200f}", "rains,rained", "dr.smith", "a.bc", "a--b", "a\rb")
+  expect normalize_if_word(typed) is none
+}
+
+// Whether a mark is inside a word depends on which of these are around it.
+const word_parts: List<Text> = ["a", "É", "ﬁ", "1", ".", ",", "’", "-", "\u{301}", "\u{ad}"]
+
+test "any word that a text has is accepted by itself, both as it's typed and as it's listed" {
+  for number in 0..word_parts.size.pow(5) {
+    parts = List.filled_by(5, at => word_parts[number / word_parts.size.pow(at) % word_parts.size])
+    _ = scan(parts.join(""), [], token => if token is :word(word) {
+      listed = normalize(word)
+      expect (word, normalize_if_word(word), normalize_if_word(listed)) == (word, listed, listed)
+    })
+  }
+}
