@@ -1,5 +1,6 @@
 // Reads text a line at a time, and builds a table for each pair of words that it has.
 import ./contingency
+import ./headwords { Headwords }
 import ./pairings { Pairings, Window, Word, in_sentence }
 import ./ranking { Pair }
 import ./tokens { Scripts, Token }
@@ -60,6 +61,28 @@ pub fn Corpus.end_sentence(edit self) {
   @sentence.clear()
   @scripts.clear()
   @history = proof_only(@history + [:boundary])
+}
+
+// Returns the corpus that this would be if each word in the text were its headword.
+pub fn Corpus.grouped(self, headwords: Headwords) -> Corpus {
+  proved require is_between_sentences(@history)
+
+  var vocabulary = Map<Text, Word>(), numbers = List<Word>()
+  for form, _ in @vocabulary {
+    next_number = Word(vocabulary.size)
+    numbers.push(vocabulary.get_or_insert(headwords.of(form), next_number))
+  }
+
+  Corpus {
+    window: @window,
+    vocabulary,
+    pairings: @pairings.renumbered(numbers),
+    history: proof_only(with_headwords(@history, headwords)),
+  }
+}
+
+spec fn with_headwords(text: [Token], headwords: Headwords) -> [Token] {
+  text.map(token => if token is :word(form) { :word(headwords.of(form)) } else { :boundary })
 }
 
 pub fn Corpus.pairs(self) -> List<Pair> {

@@ -1,4 +1,4 @@
-import ./samples { table_of }
+import ./samples { headwords_of, table_of }
 
 // Generated text has few words, so that pairs repeat.
 table Piece | text: Str   | word: Str = "" | is_boundary: Bool = false {
@@ -112,4 +112,29 @@ test "a line with no word works like a blank one, just when it has three visible
 test "a line that has a word doesn't divide, however many marks are around it" {
   line = "{each("", "=== ")}{each("a", "1", "я")}{each("", " * * *")}"
   expect corpus_of("heavy\n{line}\nrain").pairs() == corpus_of("heavy {line} rain").pairs()
+}
+
+// "Leaves" has two headwords, and "wind" has none.
+const grouping: List<Text> = ["rain rains rained", "leaf leaves", "leave leaves left"]
+
+table Form | text: Str | grouped: Str {
+  rain     | "rain"    | "rain"
+  rains    | "Rains"   | "rain"
+  rained   | "rained"  | "rain"
+  leaves   | "leaves"  | "leaves"
+  left     | "left"    | "leave"
+  wind     | "wind"    | "wind"
+  stop     | "."       | "."
+}
+
+test "grouping gives the tables of the text that has each form's headword in its place" (
+  forms: List<Form>,
+) {
+  text = corpus_of(forms.map(form => form.text).join(" "))
+  rewritten = corpus_of(forms.map(form => form.grouped).join(" "))
+  grouped = text.grouped(headwords_of(grouping.map(line => line[..])))
+  expect grouped.pairs() == rewritten.pairs()
+
+  total = text.pairs().sum(pair => pair.cells.both)
+  expect grouped.pairs().all(pair => pair.cells.total() == total)
 }

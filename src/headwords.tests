@@ -1,12 +1,4 @@
-pub fn headwords_of(lines: [Str]) -> Headwords {
-  var headwords = Headwords()
-  for line in lines {
-    words = line.words().map(word => "{word}")
-    headwords.add(words[0], words[1..])
-  }
-
-  headwords
-}
+import ./samples { headwords_of }
 
 test "a form counts as its headword, on however many lines it's given" {
   headwords = headwords_of(["rain rains rains rain", "rain rained rains"])

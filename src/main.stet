@@ -6,6 +6,7 @@ import unicode
 import ./contingency { Count, Table }
 import ./corpus { Corpus }
 import ./gathered { Gathered, Mismatch }
+import ./headwords { Headwords }
 import ./mender { Mender }
 import ./pairings { Window }
 import ./ranking { Measure, Pair }
@@ -32,8 +33,9 @@ type Command =
 
 data TextOptions {
   files: List<cli.FileOrDash>,  // standard input if there are none
-  window: Window = 1,           // pair each word with the next N in its sentence
-  lines: Bool,                  // end a sentence at the end of every line too
+  window: Window = 1,  // pair each word with the next N in its sentence
+  lines: Bool,  // end a sentence at the end of every line too
+  headwords: cli.File?,  // count forms as their headword, by lines such as "rain rains rained"
 }
 
 data CountsOptions {
@@ -50,7 +52,10 @@ Options is cli.Cli {
   command as "COMMAND"
 }
 
-TextOptions is cli.Cli { files as "FILE", window as "-w --window" }
+TextOptions is cli.Cli {
+  files as "FILE", window as "-w --window", headwords as "--headwords FILE"
+}
+
 CountsOptions is cli.Cli { file as "FILE" }
 
 type BadLine { reason: Text }
@@ -85,6 +90,18 @@ fn for_each_line_of_list(list: cli.File?, handle: fn(Str) fails BadLine) {
 fn word_of(entry: Str) -> Text {
   tokens.normalize_if_word(entry)
     else fail BadLine { reason: "\"{entry}\" isn't one word with no punctuation around it" }
+}
+
+const separators = ascii_set(" \t")
+
+fn read_headwords(list: cli.File?) -> Headwords {
+  var headwords = Headwords()
+  for_each_line_of_list(list, line => {
+    words = line.split_in(separators).filter(entry => not entry.is_empty()).map(word_of)
+    headwords.add(words[0], words[1..])
+  })
+
+  headwords
 }
 
 fn read_hidden(list: cli.File?, counted_as: fn(Str) -> Text fails BadLine) -> Set<Text> {
@@ -165,9 +182,15 @@ fn run(options: Options) {
 
   match options.command {
     :text(text_options) => {
-      word = options.word.map(typed => tokens.normalize(typed))
-      hidden = read_hidden(options.hide, word_of)
-      print_ranking(read_text(text_options).pairs(), word, hidden, options)
+      headwords = read_headwords(text_options.headwords)
+      word = options.word.map(typed => "{headwords.of(tokens.normalize(typed))}")
+      hidden = read_hidden(options.hide, entry => "{headwords.of(word_of(entry))}")
+      text = read_text(text_options)
+      if text_options.headwords is none {
+        print_ranking(text.pairs(), word, hidden, options)
+      } else {
+        print_ranking(text.grouped(headwords).pairs(), word, hidden, options)
+      }
     }
     :counts(counts_options) => {
       hidden = read_hidden(options.hide, entry => entry)

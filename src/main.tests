@@ -495,7 +495,7 @@ test "in text, a hidden entry that isn't one word is refused" with scenarios {
 }
 
 test "nothing is listed if a list is missing or isn't UTF-8" with scenarios {
-  command = each("text --hide", "counts --hide")
+  command = each("text --hide", "counts --hide", "text --headwords")
   input = "a b 1 1 1 9\nc d 1 1 1 8\n"
   with_tool(() => {
     expect run_command("{command} list", input: input)
@@ -504,5 +504,54 @@ test "nothing is listed if a list is missing or isn't UTF-8" with scenarios {
     write_file("list", concat(["a\n", [u8(0xe9)]]))
     expect run_command("{command} list", input: input)
       == CommandResult { exit_code: 1, stderr: "collocate: list, line 2: this line isn't UTF-8\n" }
+  })
+}
+
+test "forms count as their headword, for --min-count, --word and --hide too" with scenarios {
+  input = "Heavier rains. Heavy rain. High winds. High leaves."
+  with_tool(() => {
+    write_file("heads", "heavy heavier\nrain rains rained\nleaf leaves\nleave leaves\n")
+    write_file("forms", "Rained\nleaf\n")
+    write_file("shared", "leaves\n")
+    command = "text --headwords heads"
+    expect ranked(command, input) == ["1 heavy rain", "2 high leaves", "3 high winds"]
+    expect ranked("{command} --min-count 2", input) == ["1 heavy rain"]
+    expect ranked("{command} --word RAINED", input) == ["1 heavy rain"]
+    expect ranked("{command} --word leaves", input) == ["1 high leaves"]
+    expect ranked("{command} --hide forms", input) == ["1 high leaves", "2 high winds"]
+    expect ranked("{command} --hide forms --word rains", input) == ["1 heavy rain"]
+    expect ranked("{command} --hide shared", input + " Red leaf.")
+      == ["1 heavy rain", "2 red leaf", "3 high winds"]
+  })
+}
+
+test "a line of headwords is refused if any entry isn't one word" with scenarios {
+  (line, entry) = each(
+    ("rain -> rains,rained", "->"),
+    ("rain: rains", "rain:"),
+    ("rain\trained rains,", "rains,"),
+  )
+
+  with_tool(() => {
+    write_file("heads.txt", "heavy heavier\n\n{line}\n")
+    expect run_command("text --headwords heads.txt", input: "Heavy rain.\n")
+      == refusal("heads.txt", 3, entry)
+  })
+}
+
+test "headwords whose lines end with just a carriage return are refused" with scenarios {
+  with_tool(() => {
+    write_file("heads", "heavy heavier\rrain rains\r")
+    outcome = run_command("text --headwords heads", input: "Heavy rain.\n")
+    expect (outcome.exit_code, outcome.stdout) == (1, "")
+  })
+}
+
+test "counts can't be grouped" with scenarios {
+  with_tool(() => {
+    write_file("heads", "rain rains\n")
+    outcome = run_command("counts --headwords heads", input: "heavy rains 1 1 1 9\n")
+    expect (outcome.exit_code, outcome.stdout) == (2, "")
+    expect outcome.stderr.contains("--headwords")
   })
 }

@@ -69,6 +69,20 @@ fn Pairings.add(edit self, first: Word, second: Word) {
   @found = proof_only(@found + [(first, second)])
 }
 
+// Counts each word as the one that `numbers` gives for it, which merges the pairs that then agree.
+pub fn Pairings.renumbered(self, numbers: [Word]) -> Pairings {
+  var counts = Map<(Word, Word), Int>()
+  for (first, second), both in @counts {
+    counts.get_or_insert((numbers[first], numbers[second]), 0) += both
+  }
+
+  Pairings { counts, found: proof_only(@found.map(pairing => renumber(pairing, numbers))) }
+}
+
+pub spec fn renumber(pairing: (Word, Word), numbers: [Word]) -> (Word, Word) {
+  (numbers.get(pairing.0) else 0, numbers.get(pairing.1) else 0)
+}
+
 // Every word's number has to be below `word_count`.
 pub fn Pairings.totals(self, word_count: Size) -> Totals {
   claim result.all == @found.size
