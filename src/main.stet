@@ -5,6 +5,7 @@ import system
 import unicode
 import ./contingency { Count, Table }
 import ./corpus { Corpus }
+import ./forms { Written }
 import ./gathered { Gathered, Mismatch }
 import ./headwords { Headwords }
 import ./mender { Mender }
@@ -156,12 +157,19 @@ fn warn_of(mismatch: Mismatch, file: cli.File?) {
   Log.line("collocate: {system.unquoted_line(message)}")
 }
 
-fn print_ranking(pairs: [Pair], word: Text?, take hidden: Set<Text>, options: Options) {
-  claim before report.write(listed, _, _) { ranking.is_ranked(listed, options.measure) }
+fn print_ranking(
+  pairs: [Pair],
+  word: Text?,
+  take hidden: Set<Text>,
+  written: Written?,
+  options: Options,
+) {
+  claim before report.write(listed, _, _, _) { ranking.is_ranked(listed, options.measure) }
 
   selection = Selection { min_count: options.min_count, word, hidden, top: options.top }
   entries = shortlist.choose(pairs, selection, options.measure)
-  io.with_stdout(add => report.write(entries, options.format, add))
+  forms = written.map(text => text.forms_of(entries))
+  io.with_stdout(add => report.write(entries, forms, options.format, add))
 }
 
 spec fn share_one_total(pairs: [Pair]) -> Bool {
@@ -174,7 +182,7 @@ spec fn sum_of(cells: Table) -> Int {
 
 fn run(options: Options) {
   // Before counts are listed there's been one warning if their totals disagree, and otherwise none.
-  claim before print_ranking(pairs, _, _, _) {
+  claim before print_ranking(pairs, _, _, _, _) {
     if options.command is :counts(_) {
       Log.line.calls.size == if share_one_total(pairs) { 0 } else { 1 }
     }
@@ -187,16 +195,17 @@ fn run(options: Options) {
       hidden = read_hidden(options.hide, entry => "{headwords.of(word_of(entry))}")
       text = read_text(text_options)
       if text_options.headwords is none {
-        print_ranking(text.pairs(), word, hidden, options)
+        print_ranking(text.pairs(), word, hidden, none, options)
       } else {
-        print_ranking(text.grouped(headwords).pairs(), word, hidden, options)
+        written = Written { pairs: text.pairs(), headwords }
+        print_ranking(text.grouped(headwords).pairs(), word, hidden, written, options)
       }
     }
     :counts(counts_options) => {
       hidden = read_hidden(options.hide, entry => entry)
       counts = read_counts(counts_options)
       if counts.mismatch is some(mismatch) { warn_of(mismatch, counts_options.file?.file()) }
-      print_ranking(counts.pairs(), options.word, hidden, options)
+      print_ranking(counts.pairs(), options.word, hidden, none, options)
     }
   }
 }

@@ -2,12 +2,15 @@
 import printf
 import unicode
 import ./contingency { excess }
+import ./forms { Forms }
 import ./ranking { Entry }
 
 pub type Format = table | tsv
 
 // This is wider than any number, and than nearly any real word.
 const max_width = 40
+
+const max_forms_in_table = 3
 
 table Column     | is_text: Bool {
   rank           | false
@@ -46,11 +49,25 @@ fn cell(column: Column, entry: Entry, index: Size) -> Text {
   }
 }
 
+fn forms_cell(forms: Forms, entry: Entry, format: Format) -> Text {
+  all = forms[(entry.pair.first, entry.pair.second)].sorted_by(
+    form => (-form.cells.both, form.first, form.second)
+  )
+  shown = if format == :table { all.first_items(max_forms_in_table) } else { all[..] }
+
+  var parts = shown.map(form => "{form.first} {form.second} {form.cells.both}")
+  if shown.size < all.size { parts.push("+{all.size - shown.size}") }
+  printf.replace_control_chars(parts.join(", "))
+}
+
 // There may be millions of entries, so each line is made as it's written, and never stored.
-pub fn write<E>(entries: [Entry], format: Format, add: fn([u8]) fails E) {
+pub fn write<E>(entries: [Entry], forms: Forms?, format: Format, add: fn([u8]) fails E) {
   widths = if format == :table { some(column_widths(entries)) } else { none }
-  add(line(widths, column => column.name))
-  for index, entry in entries { add(line(widths, column => cell(column, entry, index))) }
+  add(line(widths, column => column.name, forms.map(_ => "forms")))
+  for index, entry in entries {
+    last = forms.map(all => forms_cell(all, entry, format))
+    add(line(widths, column => cell(column, entry, index), last))
+  }
 }
 
 fn column_widths(entries: [Entry]) -> List<Int> {
@@ -68,13 +85,13 @@ fn column_widths(entries: [Entry]) -> List<Int> {
   widths
 }
 
-// Pads the cells to these widths, or if there are none, puts tabs between them.
-fn line(widths: List<Int>?, cell_of: fn(Column) -> Text) -> Text {
+// Pads the cells to these widths, or if there are none, puts tabs between them. A cell of forms
+// comes last, so it's never padded.
+fn line(widths: List<Int>?, cell_of: fn(Column) -> Text, forms: Str?) -> Text {
+  gap = if widths is none { "\t" } else { "  " }
   var text = ""
   for at, column in Column.all {
-    if at > 0 {
-      text.add(if widths is none { "\t" } else { "  " })
-    }
+    if at > 0 { text.add(gap) }
 
     text.add(match widths {
       none => cell_of(column)
@@ -83,5 +100,6 @@ fn line(widths: List<Int>?, cell_of: fn(Column) -> Text) -> Text {
     })
   }
 
+  if forms is some(last) { text.add("{gap}{last}") }
   text + "\n"
 }

@@ -3,7 +3,7 @@ import ./samples { table_of }
 
 fn written(pairs: [Pair], format: Format) -> Text {
   var output = List<u8>()
-  write(pairs.map(pair => Entry(pair)), format, bytes => output.extend(bytes))
+  write(pairs.map(pair => Entry(pair)), none, format, bytes => output.extend(bytes))
   output.into_text() else panic("a report is UTF-8")
 }
 
