@@ -4,7 +4,7 @@ import itertools
 import os
 import random
 import subprocess
-from collections import Counter
+from collections import Counter, defaultdict
 
 rng = random.Random(1)
 
@@ -46,6 +46,55 @@ def check_text():
     assert scores == sorted(scores, reverse=True)
 
 
+def check_lists():
+    """250,000 words, with 100,000 lines of headwords and as many hidden words."""
+    words = [f"w{i}" for i in range(150_000)]
+    weights = list(itertools.accumulate(1 / (i + 1) for i in range(len(words))))
+    sentences = [rng.choices(words, cum_weights=weights, k=10) for _ in range(25_000)]
+    text = ". ".join(map(" ".join, sentences))
+
+    # Some of these words are both headwords and forms, and many are forms of two headwords.
+    heads = words[::10]
+    lines = [[rng.choice(heads), *rng.sample(words, rng.randrange(4))] for _ in range(100_000)]
+    hide = ["w1", *rng.choices(words[100_000:], k=99_999)]
+    with open("headwords", "w") as file:
+        file.writelines(" ".join(line) + "\n" for line in lines)
+    with open("hide", "w") as file:
+        file.writelines(word + "\n" for word in hide)
+
+    headwords, above = {line[0] for line in lines}, defaultdict(set)
+    for headword, *forms in lines:
+        for form in forms:
+            above[form].add(headword)
+    counted_as = {
+        word: min(above[word]) if len(above[word]) == 1 and word not in headwords else word
+        for word in words
+    }
+
+    written = Counter(pairing for sentence in sentences for pairing in zip(sentence, sentence[1:]))
+    forms, as_first, as_second = defaultdict(list), Counter(), Counter()
+    for (first, second), count in written.items():
+        forms[counted_as[first], counted_as[second]].append((-count, first, second))
+        as_first[counted_as[first]] += count
+        as_second[counted_as[second]] += count
+
+    rows = rows_of(["text", "--headwords", "headwords"], text)
+    assert sorted((row[1], row[2]) for row in rows) == sorted(forms)
+    for row in rows:
+        first, second = row[1:3]
+        a, b, c, d = map(int, row[6:10])
+        expected = sorted(forms[first, second])
+        assert row[10] == ", ".join(f"{x} {y} {-count}" for count, x, y in expected), row
+        assert a == -sum(count for count, _, _ in expected), row
+        assert (a + b, a + c, a + b + c + d) == (as_first[first], as_second[second], 225_000), row
+
+    # Hiding takes rows out, and changes nothing about the rest but their ranks.
+    hidden = {counted_as[word] for word in hide}
+    shown = rows_of(["text", "--headwords", "headwords", "--hide", "hide"], text)
+    assert [row[1:] for row in shown] == [row[1:] for row in rows if hidden.isdisjoint(row[1:3])]
+    assert all(row[0] in (str(at + 1), "-") for at, row in enumerate(shown))
+
+
 def check_broken_word():
     """One word that runs over a million lines, and then a dividing line of a million marks."""
     pieces = ["ab"] * 1_000_000
@@ -73,3 +122,4 @@ def check_counts():
 check_text()
 check_broken_word()
 check_counts()
+check_lists()
