@@ -66,13 +66,26 @@ pub fn Corpus.end_sentence(edit self) {
 // Returns the corpus that this would be if each word in the text were its headword.
 pub fn Corpus.grouped(self, headwords: Headwords) -> Corpus {
   proved require is_between_sentences(@history)
+  claim result.window == @window and result.history == with_headwords(@history, headwords)
+  claim is_between_sentences(result.history)
+
+  // No pairing is added, lost or doubled.
+  claim pairings_in(result.history, @window)
+    == pairings_in(@history, @window).map(((a, b)) => (headwords.of(a), headwords.of(b)))
 
   var vocabulary = Map<Text, Word>(), numbers = List<Word>()
   for form, _ in @vocabulary {
+    invariant numbers.size + _rest.size() == @vocabulary.size
+    invariant every at, entry in vocabulary.entry_list() { entry.value == at }
+    invariant every at, number in numbers {
+      vocabulary.get(headwords.of(@vocabulary.entry_list()[at].key)) == number
+    }
+
     next_number = Word(vocabulary.size)
     numbers.push(vocabulary.get_or_insert(headwords.of(form), next_number))
   }
 
+  proof grouping_keeps_pairings(@history, @window, headwords)
   Corpus {
     window: @window,
     vocabulary,

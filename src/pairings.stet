@@ -2,6 +2,7 @@
 //
 // A pairing is one word and another that follows it in the same sentence, at most `window` words
 // on.
+import ./proofs/tally
 
 pub type Word = u32
 pub type Window = Int where it >= 1, "has to be at least 1"
@@ -71,16 +72,51 @@ fn Pairings.add(edit self, first: Word, second: Word) {
 
 // Counts each word as the one that `numbers` gives for it, which merges the pairs that then agree.
 pub fn Pairings.renumbered(self, numbers: [Word]) -> Pairings {
+  claim result.found == @found.map(pairing => renumber(pairing, numbers))
+
   var counts = Map<(Word, Word), Int>()
+  spec var done = 0
   for (first, second), both in @counts {
+    spec added = @counts.entry_list()[..done]
+
+    invariant every _, count in counts { count > 0 }
+    invariant counts.entry_list().sum(entry => entry.value) == added.sum(entry => entry.value)
+    invariant every a: Word, b: Word {
+      count_of(counts, a, b) == sum_where(added, key => renumber(key, numbers) == (a, b))
+    }
+
+    invariant every word: Word {
+      sum_as_first(counts.entry_list(), word)
+        == sum_where(added, key => renumber(key, numbers).0 == word)
+    }
+
+    invariant every word: Word {
+      sum_as_second(counts.entry_list(), word)
+        == sum_where(added, key => renumber(key, numbers).1 == word)
+    }
+
+    spec done += 1
     counts.get_or_insert((numbers[first], numbers[second]), 0) += both
   }
 
-  Pairings { counts, found: proof_only(@found.map(pairing => renumber(pairing, numbers))) }
-}
+  spec merged = @found.map(pairing => renumber(pairing, numbers))
+  prove every a: Word, b: Word { count_of(counts, a, b) == merged.count_of((a, b)) } by {
+    counts_add_up(self, key => renumber(key, numbers) == (a, b))
+  }
 
-pub spec fn renumber(pairing: (Word, Word), numbers: [Word]) -> (Word, Word) {
-  (numbers.get(pairing.0) else 0, numbers.get(pairing.1) else 0)
+  prove every word: Word {
+    sum_as_first(counts.entry_list(), word) == times_first(merged, word)
+  } by {
+    counts_add_up(self, key => renumber(key, numbers).0 == word)
+  }
+
+  prove every word: Word {
+    sum_as_second(counts.entry_list(), word) == times_second(merged, word)
+  } by {
+    counts_add_up(self, key => renumber(key, numbers).1 == word)
+  }
+
+  Pairings { counts, found: proof_only(@found.map(pairing => renumber(pairing, numbers))) }
 }
 
 // Every word's number has to be below `word_count`.
@@ -152,4 +188,30 @@ spec fn times_paired(sentence: [Word], window: Window, first: Word, second: Word
   in_reach = before[max(before.size - window, 0)..]
   times_paired(before, window, first, second)
     + if last == second { in_reach.count(each => each == first) } else { 0 }
+}
+
+spec fn sum_where(entries: [MapEntry<(Word, Word), Int>], test: fn((Word, Word)) -> Bool) -> Int {
+  entries.sum(entry => if test(entry.key) { entry.value } else { 0 })
+}
+
+spec fn renumber(pairing: (Word, Word), numbers: [Word]) -> (Word, Word) {
+  (numbers.get(pairing.0) else 0, numbers.get(pairing.1) else 0)
+}
+
+proof fn counts_add_up(pairings: Pairings, test: fn((Word, Word)) -> Bool) {
+  spec entries = pairings.counts.entry_list()
+  claim sum_where(entries, test) == pairings.found.count(test)
+
+  prove every entry in entries { entry.value == pairings.found.count_of(entry.key) } by {
+    prove count_of(pairings.counts, entry.key.0, entry.key.1) == entry.value
+  }
+
+  prove every key in pairings.found {
+    any entry in entries { entry.key == key }
+  } by {
+    prove pairings.found.count_of((key.0, key.1)) > 0
+    prove pairings.counts.has(key)
+  }
+
+  tally.adds_up(entries, entry => entry.key, entry => entry.value, pairings.found, test)
 }

@@ -122,3 +122,53 @@ proof fn open_sentence_is_suffix(text: [Token]) {
 
   if text.size > 0 { open_sentence_is_suffix(text[..text.size - 1]) }
 }
+
+proof fn grouping_keeps_pairings(text: [Token], window: Window, headwords: Headwords) {
+  spec grouped = with_headwords(text, headwords)
+  claim open_sentence(grouped) == open_sentence(text).map(form => headwords.of(form))
+  claim pairings_in(grouped, window)
+    == pairings_in(text, window).map(((a, b)) => (headwords.of(a), headwords.of(b)))
+
+  if text.size > 0 {
+    before = text[..text.size - 1]
+    prove grouped[..text.size - 1] == with_headwords(before, headwords)
+    grouping_keeps_pairings(before, window, headwords)
+    grouping_keeps_sentence(open_sentence(before), window, headwords)
+  }
+}
+
+proof fn grouping_keeps_sentence(forms: [Str], window: Window, headwords: Headwords) {
+  claim in_sentence(forms.map(form => headwords.of(form)), window)
+    == in_sentence(forms, window).map(((a, b)) => (headwords.of(a), headwords.of(b)))
+
+  if forms.size > 0 {
+    grouping_keeps_sentence(forms[..forms.size - 1], window, headwords)
+  }
+}
+
+// There's one pair for each different pairing, with the number of times that it was found.
+pub spec fn is_tally(pairs: [Pair], found: [(Str, Str)]) -> Bool {
+  (every later in 0..pairs.size, earlier in 0..later {
+    (pairs[earlier].first, pairs[earlier].second) != (pairs[later].first, pairs[later].second)
+  })
+    and (every pair in pairs { pair.cells.both == found.count_of((pair.first, pair.second)) })
+    and every key in found {
+      any pair in pairs { (pair.first, pair.second) == key }
+    }
+}
+
+pub proof fn pairs_are_a_tally(text: Corpus) {
+  require is_between_sentences(text.history)
+
+  spec found = pairings_in(text.history, text.window)
+  claim is_tally(text.pairs(), found)
+  claim every pair in text.pairs() { pair.cells.total() == found.size } by {
+    cells_from_totals(found, pair.first, pair.second)
+  }
+
+  prove every key in found {
+    any pair in text.pairs() { (pair.first, pair.second) == key }
+  } by {
+    pairings_are_meetings(text.history, text.window, key.0, key.1)
+  }
+}
