@@ -75,7 +75,6 @@ pub fn Corpus.grouped(self, headwords: Headwords) -> Corpus {
 
   var vocabulary = Map<Text, Word>(), numbers = List<Word>()
   for form, _ in @vocabulary {
-    invariant numbers.size + _rest.size() == @vocabulary.size
     invariant every at, entry in vocabulary.entry_list() { entry.value == at }
     invariant every at, number in numbers {
       vocabulary.get(headwords.of(@vocabulary.entry_list()[at].key)) == number

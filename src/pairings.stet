@@ -202,15 +202,10 @@ proof fn counts_add_up(pairings: Pairings, test: fn((Word, Word)) -> Bool) {
   spec entries = pairings.counts.entry_list()
   claim sum_where(entries, test) == pairings.found.count(test)
 
-  prove every entry in entries { entry.value == pairings.found.count_of(entry.key) } by {
-    prove count_of(pairings.counts, entry.key.0, entry.key.1) == entry.value
-  }
-
   prove every key in pairings.found {
     any entry in entries { entry.key == key }
   } by {
     prove pairings.found.count_of((key.0, key.1)) > 0
-    prove pairings.counts.has(key)
   }
 
   tally.adds_up(entries, entry => entry.key, entry => entry.value, pairings.found, test)

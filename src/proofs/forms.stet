@@ -16,13 +16,11 @@ pub proof fn grouping_adds_up(text: Corpus, headwords: Headwords) {
   corpus.pairs_are_a_tally(text)
   corpus.pairs_are_a_tally(text.grouped(headwords))
   spec found = corpus.pairings_in(text.history, text.window)
-  spec merged = found.map(((a, b)) => (headwords.of(a), headwords.of(b)))
   prove every pair in text.grouped(headwords).pairs() {
     counted_as(text.pairs(), headwords, pair.first, pair.second).sum(form => form.cells.both)
       == pair.cells.both
   } by {
     forms_count_pairings(text.pairs(), found, headwords, pair.first, pair.second)
-    prove pair.cells.both == merged.count_of((pair.first, pair.second))
   }
 }
 
