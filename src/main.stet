@@ -18,11 +18,11 @@ import ./tokens
 // Ranks pairs of words by how much more often they appear together than chance predicts.
 data Options {
   measure: Measure = :likelihood,  // the score to rank by
-  top: Top?,  // show only the first N pairs
-  min_count: Count = 0,  // show only pairs that appear together at least N times
-  word: Text?,  // show only pairs that have this word
-  hide: cli.File?,  // don't show pairs that have a word in this list, one on each line
-  format: Format = :table,  // aligned columns, or tab-separated values
+  top: Top?,                       // show only the first N pairs
+  min_count: Count = 0,            // show only pairs that appear together at least N times
+  word: Text?,                     // show only pairs that have this word
+  hide: cli.File?,                 // hide pairs that have a word in this file, one per line
+  format: Format = :table,         // aligned columns, or tab-separated values
   command: Command,
 }
 
@@ -34,9 +34,9 @@ type Command =
 
 data TextOptions {
   files: List<cli.FileOrDash>,  // standard input if there are none
-  window: Window = 1,  // pair each word with the next N in its sentence
-  lines: Bool,  // end a sentence at the end of every line too
-  headwords: cli.File?,  // count forms as their headword, by lines such as "rain rains rained"
+  window: Window = 1,           // pair each word with the next N in its sentence
+  lines: Bool,                  // end a sentence at the end of every line too
+  headwords: cli.File?,         // group forms by lines such as "rain rains rained"
 }
 
 data CountsOptions {
