@@ -27,6 +27,27 @@ A word that's broken by a hyphen at the end of a line is counted whole, but not 
 across files. The hyphen is always dropped, so "well-" and then "known" count as "wellknown", apart
 from "well-known".
 
+## Grouping forms under headwords
+
+`collocate text --headwords FILE` counts every form as its headword, in all four cells of every
+table. Each line is a headword and then its forms, if any, split by spaces or tabs. A headword may
+have several lines, repeats are harmless, and unlisted words count as themselves.
+
+    $ printf 'heavy heavier\nrain rains rained\nspirit spirits\n' > heads.txt
+    $ echo 'Heavy rain. Heavier rains. Heavy rain. High spirits.' | collocate text --headwords heads.txt
+    rank  first  second  log_likelihood  fisher_p  relation  both  first_only  second_only  neither  forms
+       1  heavy  rain           4.49868  0.250000  attract      3           0            0        1  heavy rain 2, heavier rains 1
+       2  high   spirit         4.49868  0.250000  attract      1           0            0        3  high spirits 1
+
+The `forms` column shows how the pair was really written, commonest first. The table has the first
+three, and then ", +2" if two more were left out. `--format tsv` has them all. `--word` may be any
+form, and selects its headword. `counts` has no `--headwords`, since its lines can't give the merged
+totals.
+
+Nothing is guessed, so some forms aren't grouped. A headword always counts as itself, even if it's
+also another's form. So does a form that's given under two different headwords, such as "leaves"
+under "leaf" and "leave". The order of the lines never matters.
+
 ## From counts
 
 Each line is `FIRST SECOND BOTH FIRST_TOTAL SECOND_TOTAL TOTAL`, split by spaces or tabs. With
@@ -42,6 +63,18 @@ the first line that differs from the first line of counts, and gives both totals
 compared, even one that isn't listed. The list and the exit code don't change, so collections can
 still be mixed.
 
+## Hiding common words
+
+With either command, `--hide FILE` leaves out each pair that has one of the file's words, before ranks
+are given and `--top` is applied. The file has one word on each line. Hidden words are still counted
+and keep their place in the window, and hidden lines of counts are still checked, so no score changes.
+With `--headwords`, hiding any form hides its headword. The word that `--word` selects is never
+hidden, so one list serves for every entry.
+
+Both lists are UTF-8, and may have blank lines. An entry is matched as `--word` is: in `counts`
+exactly, and in `text` whatever its case or ligatures. In `text` it has to be one whole word with no
+punctuation around it, so "don't" and "u.s.a" are fine, but a line with "rains," or "->" is refused.
+
 ## Reading the list
 
 - `fisher_p` is the probability of at least that many joint appearances, given the table's totals.
@@ -52,7 +85,8 @@ still be mixed.
 
 It exits with 1 for a bad line, which it names, and with 2 for a wrong option, an unreadable file or
 output that can't be written. Twenty million words with 9.5 million different pairs take about 35
-seconds and 2 GB, or 8 seconds and 1 GB with `--min-count 5`.
+seconds and 2 GB, or 8 seconds and 1 GB with `--min-count 5`. `--headwords` adds about 5 seconds,
+and doubles the memory.
 
 ## What's proved, and what's tested
 
@@ -60,6 +94,11 @@ Proved:
 - Given the words and boundaries that were found in a text, two words are a pair just when the
   second follows the first within the window, with no boundary between them. Each pair's table sorts
   all the text's pairings into its four cells, once each. No sentence runs on into the next file.
+- Given the entries that were found in a list of headwords, a word counts as another just when it's
+  given under that one and under no other, and isn't a headword itself. Their order plays no part.
+- Grouping puts each word's headword in its place, and never adds, loses or doubles a pairing. The
+  forms that are found for a listed pair are just the written pairs that count as it. They add up to
+  its `both`, and its four cells add up to the same total as without grouping.
 - Given a line's fields, its counts are accepted just when some table has them and the pair is new.
   The pair then gets that table.
 - By the time that counts are listed, one line has been logged to standard error if the accepted
@@ -69,9 +108,9 @@ Proved:
 - Nothing is above a partner except partners whose chosen score, as computed to six digits, is at
   least as strong. Scores are compared as the numbers that they stand for, however small, and each
   is computed from its own pair's table. Independent pairs are above avoiding ones.
-- The ranking has every pair that `--word` and `--min-count` allow, once, and no other. With
-  `--top N` it has N of them, or all if there are fewer, and no partner is left out for a weaker
-  pair.
+- The ranking has every pair that `--word`, `--min-count` and the hidden words allow, once, with its
+  table unchanged, and no other. With `--top N` it has N of them, or all if there are fewer, and no
+  partner is left out for a weaker pair. The word that `--word` selects doesn't count as hidden.
 - The width that's chosen for a table's column is at most 40, however long the words are.
 
 The proofs are about runs that finish. They don't rule out a crash, as when memory runs out.
@@ -86,6 +125,9 @@ Only tested:
   `--lines`, and which spellings are the same word. A boundary that isn't found isn't respected.
 - Mending broken words, and that it never joins words from different sentences or files.
 - Splitting a line of counts into fields.
+- Reading the two lists, which entries are refused, and that `--word` and `--hide` go by headwords.
+- Putting a pair's forms in order, and how many of them are shown.
 - What the warning about totals says, including which line it names.
-- Breaking ties, and the order among the independent pairs and among the avoiding ones.
+- Breaking ties, and the order among the independent pairs and among the avoiding ones. So it's
+  only tested that hiding a word leaves those in the same order.
 - Reading the files, passing the options and the pairs from one step to the next, and printing.
