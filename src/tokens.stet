@@ -66,13 +66,18 @@ const terminals: List<Int> =
 fn ends_sentence(c: Char) -> Bool {
   match c {
     '.' | '!' | '?' | '…' | '\u{37e}' => true  // The last is the Greek question mark.
-    '\r' | '\u{b}' | '\u{c}' | '\u{85}' | '\u{2028}' | '\u{2029}' => true  // Other kinds of break.
+    _ if is_line_break(c) => true
 
     // Unicode doesn't list these, nor the ellipsis above.
     '‥' | '⋯' | '︙' | '❓'..='❕' | '❗' => true
     '\u{5c3}' | '\u{e5a}' | '\u{e5b}' | '\u{f0d}'..='\u{f12}' => true  // Hebrew, Thai and Tibetan.
     else => Int(c) > 127 and terminals.chunks(2).any(range => range[0] <= Int(c) <= range[1])
   }
+}
+
+// The kinds of break other than a line feed.
+pub fn is_line_break(c: Char) -> Bool {
+  c is '\r' | '\u{b}' | '\u{c}' | '\u{85}' | '\u{2028}' | '\u{2029}'
 }
 
 // Some scripts' stops are often typed as other marks that look like them.
