@@ -1,4 +1,5 @@
 // Reads text a line at a time, and builds a table for each pair of words that it has.
+import ./asides
 import ./contingency
 import ./headwords { Headwords }
 import ./pairings { Pairings, Window, Word, in_sentence }
@@ -9,6 +10,7 @@ part proofs/corpus
 
 pub type Corpus {
   pub readonly window: Window,
+  skips_asides: Bool,
   vocabulary: Map<Text, Word> = Map(),  // A word's number is its position here.
   sentence: List<Word> = [],            // The words since the last boundary.
   scripts: Scripts = [],                // The scripts of those words.
@@ -21,14 +23,15 @@ pub type Corpus {
   claim numbers_words(@vocabulary, open_sentence(@history), @sentence)
   claim numbers_pairings(@vocabulary, pairings_in(@history, @window), @pairings.found)
 
-pub fn Corpus.new(window: Window) -> Corpus {
+pub fn Corpus.new(window: Window, skips_asides: Bool = false) -> Corpus {
   claim result.window == window and result.history.is_empty()
 
-  Corpus { window }
+  Corpus { window, skips_asides }
 }
 
 pub fn Corpus.add_line(edit self, line: Str) {
-  @scripts = tokens.scan(line, replace(edit @scripts, []), token => @add(token))
+  skipped = if @skips_asides { asides.find(line) } else { [] }
+  @scripts = tokens.scan(line, skipped, replace(edit @scripts, []), token => @add(token))
 }
 
 fn Corpus.add(edit self, token: Token) {
@@ -87,6 +90,7 @@ pub fn Corpus.grouped(self, headwords: Headwords) -> Corpus {
   proof grouping_keeps_pairings(@history, @window, headwords)
   Corpus {
     window: @window,
+    skips_asides: @skips_asides,
     vocabulary,
     pairings: @pairings.renumbered(numbers),
     history: proof_only(with_headwords(@history, headwords)),

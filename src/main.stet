@@ -36,6 +36,7 @@ data TextOptions {
   files: List<cli.FileOrDash>,  // standard input if there are none
   window: Window = 1,           // pair each word with the next N in its sentence
   lines: Bool,                  // end a sentence at the end of every line too
+  skip_brackets: Bool,          // skip asides in square brackets, such as "[sic]"
   headwords: cli.File?,         // group forms by lines such as "rain rains rained"
 }
 
@@ -116,7 +117,7 @@ fn read_text(options: TextOptions) -> Corpus {
     result.window == options.window and corpus.is_between_sentences(result.history)
   }
 
-  var text = Corpus(options.window)
+  var text = Corpus(options.window, skips_asides: options.skip_brackets)
   files: List<cli.File?> = if options.files.is_empty() {
     [none]
   } else {

@@ -667,3 +667,116 @@ test "the forms are shown even with an empty list, or no text" with scenarios {
       == CommandResult { stdout: forms_header }
   })
 }
+
+test "the words on either side of an aside become neighbours" with scenarios {
+  input = "Heavy [sic] rain fell.[12] We had heavy rain [citation needed] and strong wind. "
+    + "[Laughs] Strong wind!\n"
+  with_tool(() => {
+    expect run_command("text --skip-brackets", input: input) == CommandResult {
+      stdout: """
+        rank  first   second  log_likelihood   fisher_p  relation  both  first_only  second_only  neither
+           1  heavy   rain           9.53471  0.0277778  attract      2           0            0        7
+           2  strong  wind           9.53471  0.0277778  attract      2           0            0        7
+           3  and     strong         6.27898   0.111111  attract      1           0            0        8
+           4  had     heavy          6.27898   0.111111  attract      1           0            0        8
+           5  we      had            6.27898   0.111111  attract      1           0            0        8
+           6  rain    and            3.50639   0.222222  attract      1           1            0        7
+           7  rain    fell           3.50639   0.222222  attract      1           1            0        7
+
+        """,
+    }
+  })
+}
+
+test "an aside is counted unless it's asked to be skipped" with scenarios {
+  input = "Heavy [sic] rain fell.\n"
+  with_tool(() => {
+    expect run_command("text --format tsv", input: input) == CommandResult {
+      stdout: header
+        + "1\theavy\tsic\t3.81909\t0.333333\tattract\t1\t0\t0\t2\n"
+        + "2\train\tfell\t3.81909\t0.333333\tattract\t1\t0\t0\t2\n"
+        + "3\tsic\train\t3.81909\t0.333333\tattract\t1\t0\t0\t2\n",
+    }
+  })
+}
+
+test "asides nest, separate words and take no place in the window" with scenarios {
+  input = "Heavy [see [3] below] rain[12]fell [][a][b] today.\n"
+  with_tool(() => {
+    expect run_command("text --skip-brackets -w 2 --format tsv", input: input) == CommandResult {
+      stdout: header
+        + "1\tfell\ttoday\t2.23144\t0.400000\tattract\t1\t0\t1\t3\n"
+        + "2\theavy\train\t2.23144\t0.400000\tattract\t1\t1\t0\t3\n"
+        + "3\theavy\tfell\t0.138443\t0.700000\tattract\t1\t1\t1\t2\n"
+        + "4\train\tfell\t0.138443\t0.700000\tattract\t1\t1\t1\t2\n"
+        + "5\train\ttoday\t0.138443\t0.700000\tattract\t1\t1\t1\t2\n",
+    }
+  })
+}
+
+test "a bracket with no match on its line is ordinary punctuation" with scenarios {
+  input = "Heavy [see [3] below\nrain] fell (all day) here.\n"
+  with_tool(() => {
+    expect run_command("text --skip-brackets --format tsv", input: input) == CommandResult {
+      stdout: header
+        + "1\tall\tday\t5.74163\t0.142857\tattract\t1\t0\t0\t6\n"
+        + "2\tbelow\train\t5.74163\t0.142857\tattract\t1\t0\t0\t6\n"
+        + "3\tday\there\t5.74163\t0.142857\tattract\t1\t0\t0\t6\n"
+        + "4\tfell\tall\t5.74163\t0.142857\tattract\t1\t0\t0\t6\n"
+        + "5\theavy\tsee\t5.74163\t0.142857\tattract\t1\t0\t0\t6\n"
+        + "6\train\tfell\t5.74163\t0.142857\tattract\t1\t0\t0\t6\n"
+        + "7\tsee\tbelow\t5.74163\t0.142857\tattract\t1\t0\t0\t6\n",
+    }
+  })
+}
+
+test "a transcript reads on past a line that has only an aside" with scenarios {
+  input = "We had heavy\r\n[laughs]\r\nrain [um]\r\n\r\n[coughs] heavy rain\r\n"
+  with_tool(() => {
+    expect run_command("text --skip-brackets --format tsv", input: input) == CommandResult {
+      stdout: header
+        + "1\theavy\train\t5.54518\t0.166667\tattract\t2\t0\t0\t2\n"
+        + "2\thad\theavy\t4.49868\t0.250000\tattract\t1\t0\t0\t3\n"
+        + "3\twe\thad\t4.49868\t0.250000\tattract\t1\t0\t0\t3\n",
+    }
+  })
+}
+
+test "asides are skipped with --lines, --headwords and --hide" with scenarios {
+  input = "The heavier [sic] rains\nheavy rain [heavy rains]\n[edit]\nstrong [1] wind\n"
+  command = "text --skip-brackets --lines --headwords heads.txt --hide stop.txt --format tsv"
+  with_tool(() => {
+    write_file("heads.txt", "heavy heavier\nrain rains\n")
+    write_file("stop.txt", "the\n")
+    expect run_command(command, input: input) == CommandResult {
+      stdout: forms_header
+        + "1\theavy\train\t5.54518\t0.166667\tattract\t2\t0\t0\t2\theavier rains 1, heavy rain 1\n"
+        + "2\tstrong\twind\t4.49868\t0.250000\tattract\t1\t0\t0\t3\tstrong wind 1\n",
+    }
+  })
+}
+
+test "counts have no asides to skip" with scenarios {
+  with_tool(() => {
+    outcome = run_command("counts --skip-brackets", input: "heavy rain 3 10 20 100\n")
+    expect (outcome.exit_code, outcome.stdout) == (2, "")
+    expect outcome.stderr.contains("--skip-brackets")
+  })
+}
+
+test "asides aren't skipped in the lists" with scenarios {
+  option = each("--headwords", "--hide")
+  with_tool(() => {
+    write_file("list", "[sic]\n")
+    expect run_command("text --skip-brackets {option} list") == refusal("list", 1, "[sic]")
+  })
+}
+
+test "an aside goes on past a broken word, but no word is mended across an aside" with scenarios {
+  command = "text --skip-brackets"
+  with_tool(() => {
+    expect ranked(command, "heavy [cita-\ntion needed] rain") == ["- heavy rain"]
+    expect ranked("{command} --lines", "a [b-\nc] d") == ["1 a b", "2 c d"]
+    expect ranked(command, "hea-{each("[1]\n", "\n[1]", "\n[1]\n")}vy") == ["- hea vy"]
+  })
+}

@@ -3,6 +3,7 @@
 // A missed boundary would pair words from different sentences, while an extra one only loses a few
 // pairings. So wherever it's unclear whether a sentence ends, as after "Dr.", it does.
 import unicode
+import ./asides { Aside }
 
 pub type Token = word(Str) | boundary
 
@@ -11,13 +12,24 @@ pub type Scripts = List<unicode.Script>
 
 // A sentence may go on in the next line, unless this is a blank or dividing one. So this takes the
 // scripts of the sentence that's open before the line, and returns those of the one open after it.
-pub fn scan(line: Str, take open: Scripts, handle: fn(Token)) -> Scripts {
+pub fn scan(line: Str, skipped: [Aside], take open: Scripts, handle: fn(Token)) -> Scripts {
+  // This looks at the whole line, so that skipping an aside can't make it blank or dividing.
   if looks_blank(line) or is_dividing_line(line) {
     handle(:boundary)
     return []
   }
 
-  var rest = line, scripts = open
+  var start = 0, scripts = open
+  for aside in skipped {
+    scripts = scan_part(line[start..aside.opening], scripts, handle)
+    start = aside.closing + 1
+  }
+
+  scan_part(line[start..], scripts, handle)
+}
+
+fn scan_part(text: Str, take open: Scripts, handle: fn(Token)) -> Scripts {
+  var rest = text, scripts = open
   while rest.chars.first() is some(next) {
     if is_word_char(next) {
       word = rest[..word_size(rest)]

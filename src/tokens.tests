@@ -1,7 +1,12 @@
 // Returns the line's words, with a bar for each boundary.
 fn split(line: Str) -> Text {
   var parts = List<Text>()
-  _ = scan(line, [], token => parts.push(if token is :word(word) { normalize(word) } else { "|" }))
+  _ = scan(
+    line,
+    [],
+    [],
+    token => parts.push(if token is :word(word) { normalize(word) } else { "|" }),
+  )
   parts.join(" ")
 }
 
@@ -154,7 +159,7 @@ test "the other spellings that Unicode relates are still counted apart" {
 test "a letter that's invisible isn't a word" { expect split("a \u{3164} b") == "a b" }
 
 test "no word is empty, or holds a mark that always ends a sentence" (line: Text) {
-  _ = scan(line, [], token => if token is :word(word) {
+  _ = scan(line, [], [], token => if token is :word(word) {
     expect not normalize(word).is_empty()
     expect word.chars.all(c => c == '.' or not ends_sentence(c))
   })
@@ -193,7 +198,7 @@ test "no letter, digit or sentence's end is lost from any short line" {
       if byte == '!' or (byte == '.' and not is_inner_stop(line, at)) { expected.push('|') }
     }
 
-    _ = scan(line, [], token => match token {
+    _ = scan(line, [], [], token => match token {
       :word(word) => found.add(word.replace(".", "").replace("-", ""))
       :boundary => found.push('|')
     })
@@ -231,7 +236,7 @@ const word_parts: List<Text> = ["a", "É", "ﬁ", "1", ".", ",", "’", "-", "\u
 test "any word that a text has is accepted by itself, both as it's typed and as it's listed" {
   for number in 0..word_parts.size.pow(5) {
     parts = List.filled_by(5, at => word_parts[number / word_parts.size.pow(at) % word_parts.size])
-    _ = scan(parts.join(""), [], token => if token is :word(word) {
+    _ = scan(parts.join(""), [], [], token => if token is :word(word) {
       listed = normalize(word)
       expect (word, normalize_if_word(word), normalize_if_word(listed)) == (word, listed, listed)
     })
