@@ -234,6 +234,8 @@ table Glyph | text: Str | is_letter: Bool = true {
   hyphen    | "-"       | false
   quote     | "'"       | false
   wrap      | "\n,"     | false
+  opening   | "["       | false
+  closing   | "]"       | false
 }
 
 test "breaking words between their letters never changes the list" (glyphs: List<(Glyph, u8?)>)
@@ -250,8 +252,9 @@ test "breaking words between their letters never changes the list" (glyphs: List
     is_after_letter = glyph.is_letter
   }
 
+  command = each("text -w 2", "text -w 2 --skip-brackets")
   with_tool(() => {
-    expect run_command("text -w 2", input: broken) == run_command("text -w 2", input: whole)
+    expect run_command(command, input: broken) == run_command(command, input: whole)
   })
 }
 
@@ -778,5 +781,61 @@ test "an aside goes on past a broken word, but no word is mended across an aside
     expect ranked(command, "heavy [cita-\ntion needed] rain") == ["- heavy rain"]
     expect ranked("{command} --lines", "a [b-\nc] d") == ["1 a b", "2 c d"]
     expect ranked(command, "hea-{each("[1]\n", "\n[1]", "\n[1]\n")}vy") == ["- hea vy"]
+  })
+}
+
+test "a stop or a script inside an aside has no effect on the sentence around it" with scenarios {
+  command = "text --skip-brackets"
+  with_tool(() => {
+    expect ranked(command, "heavy [{each("see p. 3", "...", "?!")}] rain") == ["- heavy rain"]
+    expect ranked(command, "heavy [βροχή]; rain") == ["- heavy rain"]
+    expect ranked(command, "βροχή [sic.]; rain").is_empty()
+  })
+}
+
+test "a line is blank or dividing just when it is with its asides left in" with scenarios {
+  (line, expected) =
+    each(("[]", 1), (" [a] [b] [c] ", 1), ("--- [laughs] ---", 1), ("[...]", 0), ("== [] ==", 0))
+
+  with_tool(() => {
+    expect ranked("text --skip-brackets", "heavy\n{line}\nrain").size == expected
+  })
+}
+
+test "an aside counts as one with nothing in it would without the option" (
+  passages: List<(Glyph, List<Glyph>?)>,
+) with scenarios {
+  var full = "so ", emptied = "so "
+  for (glyph, inside) in passages {
+    if glyph is :opening | :closing { continue }
+    full.add(glyph.text)
+    emptied.add(glyph.text)
+    if glyph is :wrap {
+      full.add("so ")  // Emptying an aside mustn't take away a line's only word.
+      emptied.add("so ")
+    }
+
+    if inside is some(glyphs) {
+      skipped = glyphs.filter(one => one is not :opening | :closing | :wrap).map(one => one.text)
+      full.add("[{skipped.join("")}[1]{skipped.join("")}]")
+      emptied.add("[]")
+    }
+  }
+
+  command = "text -w 2 {each("", "--lines")}"
+  with_tool(() => {
+    expect run_command("{command} --skip-brackets", input: full)
+      == run_command(command, input: emptied)
+  })
+}
+
+test "a text with no square brackets gives the same list with the option" (
+  pieces: List<(Glyph, Text)>,
+) with scenarios {
+  text = pieces.map(((glyph, other)) => glyph.text + other).join("")
+  input = text.replace("[", "(").replace("]", ")")
+  with_tool(() => {
+    expect run_command("text -w 2 --skip-brackets", input: input)
+      == run_command("text -w 2", input: input)
   })
 }

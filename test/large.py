@@ -102,6 +102,22 @@ def check_broken_word():
     assert [row[1:3] for row in rows_of(["text"], text)] == [["so", "".join(pieces)]]
 
 
+def check_asides():
+    """Millions of brackets on one line, whether they're side by side, nested or never matched."""
+    many = 1_000_000
+    for between, words in [
+        ("[sic]" * many, []),
+        ("[a " * many + "]" * many, []),
+        ("[" + "[1]" * many + "]", []),
+        ("]" * many + "cold" + "[" * many, ["cold"]),
+        ("[[1]" * many + "cold ", ["cold"]),
+    ]:
+        rows = rows_of(["text", "--skip-brackets"], f"heavy{between}rain")
+        kept = ["heavy", *words, "rain"]
+        assert sorted(tuple(row[1:3]) for row in rows) == sorted(zip(kept, kept[1:])), rows
+        assert all(sum(map(int, row[6:])) == len(kept) - 1 for row in rows), rows
+
+
 def check_counts():
     """200,000 pairs from a collection of a trillion pairings."""
     total = 10**12
@@ -121,5 +137,6 @@ def check_counts():
 
 check_text()
 check_broken_word()
+check_asides()
 check_counts()
 check_lists()
