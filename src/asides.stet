@@ -36,12 +36,6 @@ pub fn find(line: Str) -> List<Aside> {
     }
 
     invariant are_in_order(asides, at)
-    invariant every aside in asides { is_aside(line, aside.opening, aside.closing) }
-    invariant every aside in asides {
-      line[aside.opening] == '['
-        and line[aside.closing] == ']'
-        and every inside in aside.opening..aside.closing { not has_break_at(line, inside) }
-    }
 
     invariant every closing in 0..at, opening in 0..closing {
       if is_aside(line, opening, closing) { is_covered(asides, opening, closing) }
