@@ -27,6 +27,24 @@ A word that's broken by a hyphen at the end of a line is counted whole, but not 
 across files. The hyphen is always dropped, so "well-" and then "known" count as "wellknown", apart
 from "well-known".
 
+## Skipping asides
+
+`collocate text --skip-brackets` skips everything from a "[" to its matching "]", stops included, so
+the words on either side become neighbours. An aside still separates words, as in "rain[12]fell", and
+a sentence reads on past a line that has only "[laughs]". Other kinds of bracket are read as usual,
+and the option doesn't apply to the lists of headwords and hidden words.
+
+    $ echo 'Heavy [sic] rain fell.[12] Heavy rain [citation needed] came.' | collocate text --skip-brackets --top 1
+    rank  first  second  log_likelihood  fisher_p  relation  both  first_only  second_only  neither
+       1  heavy  rain           5.54518  0.166667  attract      2           0            0        2
+
+Each "]" matches the nearest "[" before it that's still open, so "[see [3] below]" is skipped whole.
+
+Both brackets have to be on the same line. One with no match there is ordinary punctuation, so a stray
+bracket can't swallow a chapter, but an aside that's wrapped onto a second line is counted as text.
+The exception is a wrap inside a broken word, as in "[cita-" and then "tion needed]", since mending
+the word makes those two lines one.
+
 ## Grouping forms under headwords
 
 `collocate text --headwords FILE` counts every form as its headword, in all four cells of every
@@ -94,6 +112,8 @@ Proved:
 - Given the words and boundaries that were found in a text, two words are a pair just when the
   second follows the first within the window, with no boundary between them. Each pair's table sorts
   all the text's pairings into its four cells, once each. No sentence runs on into the next file.
+- The asides that are found in a line are just the stretches from a "[" to its matching "]" that
+  aren't inside another. None has a line break in it, and a line with no square brackets has none.
 - Given the entries that were found in a list of headwords, a word counts as another just when it's
   given under that one and under no other, and isn't a headword itself. Their order plays no part.
 - Grouping puts each word's headword in its place, and never adds, loses or doubles a pairing. The
@@ -124,6 +144,8 @@ Only tested:
 - Finding the words and the sentence boundaries in each line, passing them on to be counted,
   `--lines`, and which spellings are the same word. A boundary that isn't found isn't respected.
 - Mending broken words, and that it never joins words from different sentences or files.
+- That `--skip-brackets` leaves out the asides that were found and changes nothing else, and which
+  characters count as a line break between two brackets.
 - Splitting a line of counts into fields.
 - Reading the two lists, which entries are refused, and that `--word` and `--hide` go by headwords.
 - Putting a pair's forms in order, and how many of them are shown.
