@@ -30,7 +30,11 @@ pub fn Corpus.new(window: Window, skips_asides: Bool = false) -> Corpus {
 }
 
 pub fn Corpus.add_line(edit self, line: Str) {
-  skipped = if @skips_asides { asides.find(line) } else { [] }
+  if @skips_asides { @add_around(line, asides.find(line)) } else { @add_around(line, []) }
+}
+
+// This is inline so that short lines cost no more when there's nothing to skip.
+inline fn Corpus.add_around(edit self, line: Str, skipped: [asides.Aside]) {
   @scripts = tokens.scan(line, skipped, replace(edit @scripts, []), token => @add(token))
 }
 

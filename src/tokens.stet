@@ -12,7 +12,7 @@ pub type Scripts = List<unicode.Script>
 
 // A sentence may go on in the next line, unless this is a blank or dividing one. So this takes the
 // scripts of the sentence that's open before the line, and returns those of the one open after it.
-pub fn scan(line: Str, skipped: [Aside], take open: Scripts, handle: fn(Token)) -> Scripts {
+pub inline fn scan(line: Str, skipped: [Aside], take open: Scripts, handle: fn(Token)) -> Scripts {
   // This looks at the whole line, so that skipping an aside can't make it blank or dividing.
   if looks_blank(line) or is_dividing_line(line) {
     handle(:boundary)
@@ -28,7 +28,7 @@ pub fn scan(line: Str, skipped: [Aside], take open: Scripts, handle: fn(Token)) 
   scan_part(line[start..], scripts, handle)
 }
 
-fn scan_part(text: Str, take open: Scripts, handle: fn(Token)) -> Scripts {
+inline fn scan_part(text: Str, take open: Scripts, handle: fn(Token)) -> Scripts {
   var rest = text, scripts = open
   while rest.chars.first() is some(next) {
     if is_word_char(next) {
