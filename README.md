@@ -108,48 +108,52 @@ and doubles the memory.
 
 ## What's proved, and what's tested
 
-Proved:
-- Given the words and boundaries that were found in a text, two words are a pair just when the
-  second follows the first within the window, with no boundary between them. Each pair's table sorts
-  all the text's pairings into its four cells, once each. No sentence runs on into the next file.
-- The asides that are found in a line are just the stretches from a "[" to its matching "]" that
-  aren't inside another. None has a line break in it, and a line with no square brackets has none.
-- Given the entries that were found in a list of headwords, a word counts as another just when it's
-  given under that one and under no other, and isn't a headword itself. Their order plays no part.
-- Grouping puts each word's headword in its place, and never adds, loses or doubles a pairing. The
-  forms that are found for a listed pair are just the written pairs that count as it. They add up to
-  its `both`, and its four cells add up to the same total as without grouping.
-- Given a line's fields, its counts are accepted just when some table has them and the pair is new.
-  The pair then gets that table.
-- By the time that counts are listed, one line has been logged to standard error if the accepted
-  lines' totals aren't all equal, and none if they are.
-- Whether words attract or avoid each other is decided exactly. Only those that attract are given a
-  rank, and only those that avoid each other get a minus sign.
-- Nothing is above a partner except partners whose chosen score, as computed to six digits, is at
-  least as strong. Scores are compared as the numbers that they stand for, however small, and each
-  is computed from its own pair's table. Independent pairs are above avoiding ones.
-- The ranking has every pair that `--word`, `--min-count` and the hidden words allow, once, with its
-  table unchanged, and no other. With `--top N` it has N of them, or all if there are fewer, and no
-  partner is left out for a weaker pair. The word that `--word` selects doesn't count as hidden.
-- The width that's chosen for a table's column is at most 40, however long the words are.
+The proofs cover counting, grouping and ranking. They start from the words, sentence boundaries and
+fields that were found in the input, and finding those is only tested. So is the arithmetic of the
+two scores. The proofs don't rule out a crash, as when memory runs out.
 
-The proofs are about runs that finish. They don't rule out a crash, as when memory runs out.
+Proved:
+- Two words are a pair just when the second follows the first within the window, with no boundary
+  between them. A boundary is put at the end of each file.
+- Each pair's table counts every pairing in the text once, in the right cell.
+- Within a line, every stretch from a "[" to its matching "]" is found as an aside, or as part of a
+  larger one, and nothing else is. So a line with no square brackets has no asides.
+- With `--headwords`, a word counts as another just when it's given under that one alone, and isn't
+  a headword itself. The order of the entries doesn't matter.
+- Grouping puts each word's headword in its place, and never adds, loses or doubles a pairing. A
+  pair's forms are just the written pairs that count as it, and they add up to its `both`. Its four
+  cells add up to the same total as without grouping.
+- A line of counts is accepted just when some table has those counts and the pair is new. The pair
+  then gets that table.
+- Before counts are listed, one warning is sent to standard error if their totals aren't all equal,
+  and none if they are.
+- Whether words attract or avoid each other is decided exactly. Only those that attract get a rank,
+  and only those that avoid each other get a minus sign.
+- Pairs that attract come first, then independent ones, and then avoiding ones. Those that attract
+  are in order of the chosen score, as computed to six digits from their own tables, however small
+  that score is.
+- The ranking has just the pairs that `--word`, `--min-count` and `--hide` allow, once each and with
+  their tables unchanged. The word that `--word` selects is never hidden.
+- With `--top N` it has N of those pairs, or all if there are fewer. No pair that attracts is left
+  out for a weaker one.
+- However long a word is, it can't widen a column of the table past a fixed limit. The proof doesn't
+  say what that limit is.
 
 Only tested:
-- That both scores are right to six digits. They're compared with a 120-digit reference on about
-  4,000 tables, with zero cells and totals up to 2^63 - 1, and with exact fractions on small ones.
-  About 1,200 have every cell above 10^10, and most of those are near independence. Their tails are
-  too long to add up, so the reference uses a saddlepoint formula, which it checks against its own
-  sums on smaller tables.
-- Finding the words and the sentence boundaries in each line, passing them on to be counted,
-  `--lines`, and which spellings are the same word. A boundary that isn't found isn't respected.
-- Mending broken words, and that it never joins words from different sentences or files.
-- That `--skip-brackets` leaves out the asides that were found and changes nothing else, and which
-  characters count as a line break between two brackets.
-- Splitting a line of counts into fields.
+- That both scores are right to six digits. They're compared with exact fractions on small tables,
+  and with a 120-digit reference on about 4,000 more, with zero cells and totals up to 2^63 - 1.
+  About 1,200 of those are too large to add up term by term, so there the reference uses a close
+  approximation, which it checks against its own sums on smaller tables.
+- Finding the words and the sentence boundaries, `--lines`, and which spellings are the same word.
+  A boundary that isn't found isn't respected.
+- Mending broken words, and that it never carries words into another sentence or file.
+- That `--skip-brackets` leaves out the asides that were found, and changes nothing else.
+- Where a line ends, and so that a stray bracket can't swallow the lines after it. Lines that a
+  broken word joins count as one, so an aside can run across those.
+- Splitting a line of counts into fields, and stopping at a line that isn't accepted.
 - Reading the two lists, which entries are refused, and that `--word` and `--hide` go by headwords.
 - Putting a pair's forms in order, and how many of them are shown.
 - What the warning about totals says, including which line it names.
 - Breaking ties, and the order among the independent pairs and among the avoiding ones. So it's
   only tested that hiding a word leaves those in the same order.
-- Reading the files, passing the options and the pairs from one step to the next, and printing.
+- Reading the files, passing the options, words and pairs from one step to the next, and printing.
