@@ -784,12 +784,33 @@ test "an aside goes on past a broken word, but no word is mended across an aside
   })
 }
 
-test "a stop or a script inside an aside has no effect on the sentence around it" with scenarios {
+test "a stop inside an aside ends the sentence around it" with scenarios {
+  input = "He said \"it rained[.]\" Then we left [laughs.] Heavy [...] rain came. "
+    + "Heavy [3.14] rain [see [p. 3] below] fell hard [βροχή]; wind rose.\n"
+  with_tool(() => {
+    expect run_command("text --skip-brackets --format tsv", input: input) == CommandResult {
+      stdout: header
+        + "1\tfell\thard\t6.27898\t0.111111\tattract\t1\t0\t0\t8\n"
+        + "2\the\tsaid\t6.27898\t0.111111\tattract\t1\t0\t0\t8\n"
+        + "3\theavy\train\t6.27898\t0.111111\tattract\t1\t0\t0\t8\n"
+        + "4\tit\trained\t6.27898\t0.111111\tattract\t1\t0\t0\t8\n"
+        + "5\train\tcame\t6.27898\t0.111111\tattract\t1\t0\t0\t8\n"
+        + "6\tsaid\tit\t6.27898\t0.111111\tattract\t1\t0\t0\t8\n"
+        + "7\tthen\twe\t6.27898\t0.111111\tattract\t1\t0\t0\t8\n"
+        + "8\twe\tleft\t6.27898\t0.111111\tattract\t1\t0\t0\t8\n"
+        + "9\twind\trose\t6.27898\t0.111111\tattract\t1\t0\t0\t8\n",
+    }
+  })
+}
+
+test "marks and scripts work inside an aside as they do outside one" with scenarios {
   command = "text --skip-brackets"
   with_tool(() => {
-    expect ranked(command, "heavy [{each("see p. 3", "...", "?!")}] rain") == ["- heavy rain"]
-    expect ranked(command, "heavy [βροχή]; rain") == ["- heavy rain"]
+    expect ranked(command, "heavy [{each("see p. 3", "...", "?!")}] rain").is_empty()
+    expect ranked(command, "heavy [3.14] rain") == ["- heavy rain"]
+    expect ranked(command, "heavy [βροχή]{each("", "\n")}; rain").is_empty()
     expect ranked(command, "βροχή [sic.]; rain").is_empty()
+    expect ranked(command, "βροχή [sic.] heavy; rain") == ["- heavy rain"]
   })
 }
 
