@@ -43,3 +43,37 @@ test "every short line has the asides that a plain model finds" {
     expect (line, find(line)) == (line, model(line))
   }
 }
+
+// Returns the line's words, with a bar for each boundary, and the scripts that it leaves open.
+fn scanned(line: Str, skipped: [Aside]) -> (List<Text>, tokens.Scripts) {
+  var parts = List<Text>()
+  scripts = tokens.scan(line, skipped, [], token => match token {
+    :word(word) => parts.push(word)
+    :boundary => parts.push("|")
+  })
+
+  (parts, scripts)
+}
+
+// Whether a stop or a semicolon ends a sentence depends on the words around it.
+const sentence_parts: List<Text> = ["[", "]", "β", "1", ".", ";"]
+
+test "skipping a short line's asides leaves out their words, and changes nothing else" {
+  count = sentence_parts.size
+  for number in 0..count.pow(6) {
+    line = List.filled_by(6, at => sentence_parts[number / count.pow(at) % count]).join("")
+    (parts, scripts) = scanned(line, [])
+    var kept = List<Text>(), end = 0
+    for part in parts {
+      if part != "|" {
+        start = end + (line[end..].find_bytes(part) else panic("the word is from this line"))
+        end = start + part.size
+        if model(line).any(aside => aside.opening < start < aside.closing) { continue }
+      }
+
+      kept.push(part)
+    }
+
+    expect (line, scanned(line, find(line))) == (line, (kept, scripts))
+  }
+}

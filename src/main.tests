@@ -850,6 +850,34 @@ test "an aside counts as one with nothing in it would without the option" (
   })
 }
 
+fn without_brackets(glyphs: [Glyph]) -> Text {
+  glyphs.filter(glyph => glyph is not :opening | :closing).map(glyph => glyph.text).join("")
+}
+
+// Returns each pair of words that start with "x" and are in the same sentence.
+fn sentence_mates(option: Str, input: Str) -> List<Text> {
+  rows = ranked("text --window {input.size + 1} {option}", input)
+  pairs = rows.map(row => row.words().list()[1..].join(" "))
+  pairs.filter(pair => pair.words().all(word => word.starts_with("x"))).sorted()
+}
+
+type FewGlyphs = List<Glyph> where it.size <= 5
+
+test "two words share a sentence with --skip-brackets just when they do without it" (
+  passages: List<(FewGlyphs, FewGlyphs, FewGlyphs)>,
+) with scenarios {
+  var input = "x"
+  for at, (before, inside, after) in passages {
+    input.add(" {without_brackets(before)}[{without_brackets(inside)}]")
+    input.add("{without_brackets(after)} x{at}")
+  }
+
+  option = each("", "--lines")
+  with_tool(() => {
+    expect sentence_mates("{option} --skip-brackets", input) == sentence_mates(option, input)
+  })
+}
+
 test "a text with no square brackets gives the same list with the option" (
   pieces: List<(Glyph, Text)>,
 ) with scenarios {
