@@ -1,12 +1,7 @@
 # Notes
 
 ## Open questions about the spec
-- Should an aside run on past a word that's broken at a line's end, as in "[cita-" and then "tion]"?
-  The ticket for `--skip-brackets` matches brackets only on the same line, but rule 8 says that
-  breaking a word never changes the list. Rule 8 is kept, so lines that a broken word joins are one line.
-- Should a stop inside an aside end the sentence around it? The ticket skips everything in an aside, so
-  it doesn't, and "heavy [see p. 3] rain" gives "heavy rain". But a sentence whose only stop is in an
-  aside, as in "it rained [laughs.] Then", runs on into the next.
+None.
 
 ## Rules that must always hold
 1. Two words from different sentences are never counted as a pair, or joined into one word.
@@ -26,6 +21,7 @@
 12. With `--skip-brackets`, no word inside an aside is counted in any cell, or takes a place in the
     window.
 13. A text with no square brackets gives the same list with `--skip-brackets` as without it.
+14. `--skip-brackets` never adds, moves or removes the end of a sentence.
 
 ## Other rules that a user would notice
 - Word order matters: "heavy rain" and "rain heavy" are two pairs.
@@ -54,8 +50,7 @@
 - Whether a line is blank or dividing goes by how it's written, asides and all. So with
   `--skip-brackets` a line with only "[...]" still ends a sentence, and "-- [laughs] --" doesn't.
 - Brackets don't match across a form feed, a lone carriage return or Unicode's other line and
-  paragraph separators, so an aside never hides one.
-- The words in an aside don't give their script to the sentence, so "rain [βροχή]; wind" is one sentence.
+  paragraph separators.
 - In text, the ways of typing an accent, an apostrophe or a hyphen count as one, and a soft hyphen is
   dropped. Between letters or digits, ’, ‘, ʼ, ´, ＇ and a backtick are all apostrophes.
 - In text and its `--word`, the ligatures ﬀ, ﬁ, ﬂ, ﬃ, ﬄ, ﬅ and ﬆ count and are shown as plain letters.

@@ -29,14 +29,18 @@ from "well-known".
 
 ## Skipping asides
 
-`collocate text --skip-brackets` skips everything from a "[" to its matching "]", stops included, so
-the words on either side become neighbours. An aside still separates words, as in "rain[12]fell", and
-a sentence reads on past a line that has only "[laughs]". Other kinds of bracket are read as usual,
-and the option doesn't apply to the lists of headwords and hidden words.
+`collocate text --skip-brackets` leaves out the words from a "[" to its matching "]", so the words on
+either side become neighbours. An aside still separates words, as in "rain[12]fell", and a sentence
+reads on past a line that has only "[laughs]". Other kinds of bracket are read as usual, and the
+option doesn't apply to the lists of headwords and hidden words.
 
     $ echo 'Heavy [sic] rain fell.[12] Heavy rain [citation needed] came.' | collocate text --skip-brackets --top 1
     rank  first  second  log_likelihood  fisher_p  relation  both  first_only  second_only  neither
        1  heavy  rain           5.54518  0.166667  attract      2           0            0        2
+
+Sentences end just where they do without the option, even inside an aside. That loses some pairings:
+"heavy [...] rain" and "heavy [see p. 3] rain" give no pair, and nor does "rain [βροχή]; wind", where
+the ";" ends a Greek question. "heavy [3.14] rain" still gives one.
 
 Each "]" matches the nearest "[" before it that's still open, so "[see [3] below]" is skipped whole.
 
@@ -147,7 +151,8 @@ Only tested:
 - Finding the words and the sentence boundaries, `--lines`, and which spellings are the same word.
   A boundary that isn't found isn't respected.
 - Mending broken words, and that it never carries words into another sentence or file.
-- That `--skip-brackets` leaves out the asides that were found, and changes nothing else.
+- That `--skip-brackets` leaves out the words of the asides that were found, and changes nothing
+  else, such as where a sentence ends.
 - Where a line ends, and so that a stray bracket can't swallow the lines after it. Lines that a
   broken word joins count as one, so an aside can run across those.
 - Splitting a line of counts into fields, and stopping at a line that isn't accepted.

@@ -13,7 +13,7 @@ pub type Corpus {
   skips_asides: Bool,
   vocabulary: Map<Text, Word> = Map(),  // A word's number is its position here.
   sentence: List<Word> = [],            // The words since the last boundary.
-  scripts: Scripts = [],                // The scripts of those words.
+  scripts: Scripts = [],                // The scripts of those words, and of any that were skipped.
   pairings: Pairings = Pairings(),
 
   // All the text so far, with its words in their normal form.

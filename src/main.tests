@@ -823,7 +823,7 @@ test "a line is blank or dividing just when it is with its asides left in" with 
   })
 }
 
-test "an aside counts as one with nothing in it would without the option" (
+test "an aside that can't end a sentence counts as an empty one would without the option" (
   passages: List<(Glyph, List<Glyph>?)>,
 ) with scenarios {
   var full = "so ", emptied = "so "
@@ -837,8 +837,9 @@ test "an aside counts as one with nothing in it would without the option" (
     }
 
     if inside is some(glyphs) {
-      skipped = glyphs.filter(one => one is not :opening | :closing | :wrap).map(one => one.text)
-      full.add("[{skipped.join("")}[1]{skipped.join("")}]")
+      skipped =
+        without_brackets(glyphs.filter(one => one is not :wrap | :stop | :semicolon | :greek))
+      full.add("[{skipped}[1]{skipped}]")
       emptied.add("[]")
     }
   }

@@ -12,24 +12,15 @@ pub type Scripts = List<unicode.Script>
 
 // A sentence may go on in the next line, unless this is a blank or dividing one. So this takes the
 // scripts of the sentence that's open before the line, and returns those of the one open after it.
+//
+// Only the words of the skipped asides are left out. They're still read, so no boundary changes.
 pub inline fn scan(line: Str, skipped: [Aside], take open: Scripts, handle: fn(Token)) -> Scripts {
-  // This looks at the whole line, so that skipping an aside can't make it blank or dividing.
   if looks_blank(line) or is_dividing_line(line) {
     handle(:boundary)
     return []
   }
 
-  var start = 0, scripts = open
-  for aside in skipped {
-    scripts = scan_part(line[start..aside.opening], scripts, handle)
-    start = aside.closing + 1
-  }
-
-  scan_part(line[start..], scripts, handle)
-}
-
-inline fn scan_part(text: Str, take open: Scripts, handle: fn(Token)) -> Scripts {
-  var rest = text, scripts = open
+  var rest = line, scripts = open, ahead = skipped
   while rest.chars.first() is some(next) {
     if is_word_char(next) {
       word = rest[..word_size(rest)]
@@ -37,7 +28,10 @@ inline fn scan_part(text: Str, take open: Scripts, handle: fn(Token)) -> Scripts
         for c in word.chars { scripts.push_unique(unicode.script(c)) }
       }
 
-      handle(:word(word))
+      at = line.size - rest.size
+      while ahead.first() is some(aside) and aside.closing < at { ahead = ahead[1..] }
+      is_skipped = ahead.first() is some(aside) and aside.opening < at
+      if not is_skipped { handle(:word(word)) }
       rest = rest[word.size..]
     } else {
       if ends_sentence(next) or scripts.any(script => starts_with_stand_in(rest, script)) {
