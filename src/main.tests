@@ -889,3 +889,62 @@ test "a text with no square brackets gives the same list with the option" (
       == run_command("text -w 2", input: input)
   })
 }
+
+test "every list that's given counts" with scenarios {
+  command = "text --headwords h1.txt --hide a.txt --headwords h2.txt --hide b.txt --format tsv"
+  input = "The heavier rains of May. Heavy rain. Dry leaves.\n"
+  with_tool(() => {
+    write_file("h1.txt", "rain rains\nleaf leaves")
+    write_file("h2.txt", "heavy heavier\nleave leaves\n")
+    write_file("a.txt", "the")
+    write_file("b.txt", "of\n")
+    expect run_command(command, input: input) == CommandResult {
+      stdout: forms_header
+        + "1\theavy\train\t7.63817\t0.0666667\tattract\t2\t0\t0\t4\theavier rains 1, heavy rain 1\n"
+        + "2\tdry\tleaves\t5.40673\t0.166667\tattract\t1\t0\t0\t5\tdry leaves 1\n",
+    }
+  })
+}
+
+test "the first fault in an option's lists is named, with its own file and line" with scenarios {
+  (command, option) = each(("text", "--hide"), ("counts", "--hide"), ("text", "--headwords"))
+  input = "heavy rain 3 10 20 100\n"
+  with_tool(() => {
+    write_file("b.txt", "of\n")
+    write_file("bad", concat(["a\n", [u8(0xe9)]]))
+    later = each("b.txt", "bad")
+    expect run_command("{command} {option} missing.txt {option} {later}", input: input)
+      == CommandResult {
+        exit_code: 2,
+        stderr: "collocate: \"missing.txt\": no such file or folder\n",
+      }
+
+    expect run_command("{command} {option} b.txt {option} bad {option} missing.txt", input: input)
+      == CommandResult { exit_code: 1, stderr: "collocate: bad, line 2: this line isn't UTF-8\n" }
+  })
+}
+
+test "--word can't be given twice, on either side of either command" with scenarios {
+  (command, second) = (each("text", "counts"), each("--word wind", "--word=rain"))
+  arguments = each("{command} --word rain {second}", "--word rain {command} {second}")
+  with_tool(() => {
+    outcome = run_command(arguments, input: "heavy rain 3 10 20 100\n")
+    expect (outcome.exit_code, outcome.stdout) == (2, "")
+    expect outcome.stderr.contains("--word can only be given once")
+  })
+}
+
+test "any other option that's given twice keeps its last value" with scenarios {
+  (option, first, last) = each(
+    ("--top", "1", "2"),
+    ("--min-count", "9", "1"),
+    ("--window", "3", "2"),
+    ("--format", "tsv", "table"),
+    ("--by", "fisher", "likelihood"),
+  )
+
+  with_tool(() => {
+    expect run_command("text {option} {first} {option} {last}", input: "a b c d")
+      == run_command("text {option} {last}", input: "a b c d")
+  })
+}
