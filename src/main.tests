@@ -948,3 +948,46 @@ test "any other option that's given twice keeps its last value" with scenarios {
       == run_command("text {option} {last}", input: "a b c d")
   })
 }
+
+type Spelling = a | b | c | d | e
+
+// A step in writing a list. With few words, files often disagree about a form's headword.
+type ListStep = line(Spelling, Spelling) | next_file(is_from_windows: Bool)
+
+// Saves the list, and returns the options that name its files.
+fn save_list(option: Str, steps: [ListStep]) -> Text {
+  var files: List<Text> = [""], ending: Str = "\n"
+  for step in steps {
+    match step {
+      :line(word, form) => {
+        edit file = files[files.size - 1]
+        if file is not "" | "\u{feff}" { file.add(ending) }
+        file.add(if option == "headwords" { "{word.name} {form.name}" } else { word.name })
+      }
+      :next_file(is_from_windows) => {
+        files.push(if is_from_windows { "\u{feff}" } else { "" })
+        ending = if is_from_windows { "\r\n" } else { "\n" }
+      }
+    }
+  }
+
+  var arguments = ""
+  for at, file in files {
+    write_file("{option}{at}", file)
+    arguments.add(" --{option} {option}{at}")
+  }
+
+  arguments
+}
+
+test "splitting a list's lines among several files never changes the output" (steps: List<ListStep>)
+    with scenarios {
+  (command, option) = each(("text", "hide"), ("counts", "hide"), ("text", "headwords"))
+  input = Spelling.all.map(word => "{word.name} x 1 1 5 9\n").join("")
+  with_tool(() => {
+    in_one_file = save_list(option, steps.filter(step => step is :line(_, _)))
+    expected = run_command(command + in_one_file, input: input)
+    expect expected.exit_code == 0
+    expect run_command(command + save_list(option, steps), input: input) == expected
+  })
+}
