@@ -22,6 +22,7 @@ None.
     window.
 13. A text with no square brackets gives the same list with `--skip-brackets` as without it.
 14. `--skip-brackets` never adds, moves or removes the end of a sentence.
+15. Splitting a list's lines among several files never changes the output.
 
 ## Other rules that a user would notice
 - Word order matters: "heavy rain" and "rain heavy" are two pairs.

@@ -97,6 +97,10 @@ Both lists are UTF-8, and may have blank lines. An entry is matched as `--word` 
 exactly, and in `text` whatever its case or ligatures. In `text` it has to be one whole word with no
 punctuation around it, so "don't" and "u.s.a" are fine, but a line with "rains," or "->" is refused.
 
+`--hide` and `--headwords` may each be given several times. An option's files are read in the order
+given, and count as if all their lines were in one file. So a form that's under different headwords
+in two files counts as itself.
+
 ## Reading the list
 
 - `fisher_p` is the probability of at least that many joint appearances, given the table's totals.
@@ -104,6 +108,8 @@ punctuation around it, so "don't" and "u.s.a" are fine, but a line with "rains,"
   those that avoid each other have a minus sign on their log-likelihood.
 - `--by fisher` ranks by that probability. `--word rain`, `--min-count 5` and `--top 20` choose
   rows without changing any score, and `--format tsv` is for other programs.
+- Giving `--word` twice is a wrong option. Apart from the two lists, any other option that's given
+  twice keeps its last value.
 
 It exits with 1 for a bad line, which it names, and with 2 for a wrong option, an unreadable file or
 output that can't be written. Twenty million words with 9.5 million different pairs take about 35
@@ -157,6 +163,7 @@ Only tested:
   broken word joins count as one, so an aside can run across those.
 - Splitting a line of counts into fields, and stopping at a line that isn't accepted.
 - Reading the two lists, which entries are refused, and that `--word` and `--hide` go by headwords.
+- That splitting a list among several files changes nothing, and what other repeated options do.
 - Putting a pair's forms in order, and how many of them are shown.
 - What the warning about totals says, including which line it names.
 - Breaking ties, and the order among the independent pairs and among the avoiding ones. So it's

@@ -20,11 +20,14 @@ data Options {
   measure: Measure = :likelihood,  // the score to rank by
   top: Top?,                       // show only the first N pairs
   min_count: Count = 0,            // show only pairs that appear together at least N times
-  word: Text?,                     // show only pairs that have this word
-  hide: cli.File?,                 // hide pairs that have a word in this file, one per line
+  word: AtMostOne,                 // show only pairs that have this word
+  hide: List<cli.File>,            // hide pairs that have a word in this file, one per line
   format: Format = :table,         // aligned columns, or tab-separated values
   command: Command,
 }
+
+// An option that isn't a List would just keep its last value.
+type AtMostOne = List<Text> where it.size <= 1, "can only be given once"
 
 type Command =
   // count the pairs in UTF-8 text, and score them
@@ -37,7 +40,7 @@ data TextOptions {
   window: Window = 1,           // pair each word with the next N in its sentence
   lines: Bool,                  // end a sentence at the end of every line too
   skip_brackets: Bool,          // skip asides in square brackets, such as "[sic]"
-  headwords: cli.File?,         // group forms by lines such as "rain rains rained"
+  headwords: List<cli.File>,    // group forms by lines such as "rain rains rained"
 }
 
 data CountsOptions {
@@ -82,10 +85,11 @@ fn for_each_line(file: cli.File?, handle: fn(Str, Int) fails BadLine) {
   }
 }
 
-// Passes on the lines that aren't blank. A list that wasn't given has none.
-fn for_each_line_of_list(list: cli.File?, handle: fn(Str) fails BadLine) {
-  if list is none { return }
-  for_each_line(list, (line, _) => if not line.is_blank() { handle(line.trim()) })
+// Passes on the lines that aren't blank, from each of the list's files in turn.
+fn for_each_line_of_list(list: [cli.File], handle: fn(Str) fails BadLine) {
+  for file in list {
+    for_each_line(file, (line, _) => if not line.is_blank() { handle(line.trim()) })
+  }
 }
 
 // An entry that isn't one word could never match anything in a text.
@@ -96,7 +100,7 @@ fn word_of(entry: Str) -> Text {
 
 const separators = ascii_set(" \t")
 
-fn read_headwords(list: cli.File?) -> Headwords {
+fn read_headwords(list: [cli.File]) -> Headwords {
   var headwords = Headwords()
   for_each_line_of_list(list, line => {
     words = line.split_in(separators).filter(entry => not entry.is_empty()).map(word_of)
@@ -106,7 +110,7 @@ fn read_headwords(list: cli.File?) -> Headwords {
   headwords
 }
 
-fn read_hidden(list: cli.File?, counted_as: fn(Str) -> Text fails BadLine) -> Set<Text> {
+fn read_hidden(list: [cli.File], counted_as: fn(Str) -> Text fails BadLine) -> Set<Text> {
   var hidden = Set<Text>()
   for_each_line_of_list(list, entry => hidden.add(counted_as(entry)))
   hidden
@@ -192,10 +196,10 @@ fn run(options: Options) {
   match options.command {
     :text(text_options) => {
       headwords = read_headwords(text_options.headwords)
-      word = options.word.map(typed => "{headwords.of(tokens.normalize(typed))}")
+      word = options.word.first().map(typed => "{headwords.of(tokens.normalize(typed))}")
       hidden = read_hidden(options.hide, entry => "{headwords.of(word_of(entry))}")
       text = read_text(text_options)
-      if text_options.headwords is none {
+      if text_options.headwords.is_empty() {
         print_ranking(text.pairs(), word, hidden, none, options)
       } else {
         written = Written { pairs: text.pairs(), headwords }
@@ -206,7 +210,7 @@ fn run(options: Options) {
       hidden = read_hidden(options.hide, entry => entry)
       counts = read_counts(counts_options)
       if counts.mismatch is some(mismatch) { warn_of(mismatch, counts_options.file?.file()) }
-      print_ranking(counts.pairs(), options.word, hidden, none, options)
+      print_ranking(counts.pairs(), options.word.first(), hidden, none, options)
     }
   }
 }
@@ -215,8 +219,23 @@ fn complain(exit_code: u8, message: Str) -> u8 {
   io.report(exit_code, "collocate: {system.unquoted_line(message)}")
 }
 
+// The help that cli writes says that every List can be repeated, which isn't so for `--word`.
+fn print_help(help: [LogLine]) {
+  for line in help {
+    text = line.unquoted()
+    Console.print(
+      if text.starts_with("  --word ") { text.trim_suffix(" (can be repeated)") } else { text }
+    )
+  }
+}
+
 fn main() -> u8 {
-  options = cli.read<Options>("collocate") catch e { return cli.report(e) }
+  options = cli.read<Options>("collocate", prints_help: false) catch e {
+    if e.reason != :help { return cli.report(e) }
+    print_help(e.help)
+    return 0
+  }
+
   run(options) catch failure {
     return match failure {
       BadInput(bad) => complain(1, "{bad.place}: {bad.reason}")

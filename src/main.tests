@@ -928,9 +928,21 @@ test "--word can't be given twice, on either side of either command" with scenar
   (command, second) = (each("text", "counts"), each("--word wind", "--word=rain"))
   arguments = each("{command} --word rain {second}", "--word rain {command} {second}")
   with_tool(() => {
-    outcome = run_command(arguments, input: "heavy rain 3 10 20 100\n")
-    expect (outcome.exit_code, outcome.stdout) == (2, "")
-    expect outcome.stderr.contains("--word can only be given once")
+    expect run_command(arguments, input: "heavy rain 3 10 20 100\n") == CommandResult {
+      exit_code: 2,
+      stderr: "collocate: --word: can only be given once (see --help)\n",
+    }
+  })
+}
+
+test "the help says that just the lists can be repeated" with scenarios {
+  (command, expected) = each(("", "--hide"), ("counts", "--hide"), ("text", "--hide --headwords"))
+  with_tool(() => {
+    outcome = run_command("{command} --help")
+    expect (outcome.exit_code, outcome.stderr) == (0, "")
+    expect outcome.stdout.contains("--word WORD")
+    lines = outcome.stdout.lines().filter(line => line.contains("repeated"))
+    expect lines.map(line => line.trim().cut(' ').0).join(" ") == expected
   })
 }
 
