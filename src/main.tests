@@ -1,4 +1,5 @@
 // These tests run the real main on a simulated machine.
+import shlex
 import server/scenarios { CommandResult, run_command, write_file }
 
 fn with_tool(scene: fn()) { scenarios.run(main, autostart: false, scene) }
@@ -1001,5 +1002,29 @@ test "splitting a list's lines among several files never changes the output" (st
     expected = run_command(command + in_one_file, input: input)
     expect expected.exit_code == 0
     expect run_command(command + save_list(option, steps), input: input) == expected
+  })
+}
+
+test "in text, a --word that isn't one word is refused before any file is read" with scenarios {
+  typed = each("U.S.", "rain ", " rain", "heavy rain", "rain,", "\u{a0}rain", "")
+  files = each("", "--headwords missing --hide missing missing")
+  with_tool(() => {
+    expect run_command("text --word {shlex.quote(typed)} {files}", input: "the U.S. army\n")
+      == CommandResult {
+        exit_code: 2,
+        stderr: "collocate: --word: \"{typed}\" isn't one word with no punctuation or space around it\n",
+      }
+  })
+}
+
+test "a whole word is taken even if the text lacks it, and counts take any --word" with scenarios {
+  with_tool(() => {
+    expect ranked("text --word U.S", "the U.S. army") == ["- the u.s"]
+    expect ranked("text --word navy", "the U.S. army").is_empty()
+
+    counts = "the\tU.S.\t1\t1\t1\t9\nheavy rain\tfell\t1\t1\t1\t9\n"
+    expect ranked("counts --word U.S.", counts) == ["1 the U.S."]
+    expect ranked("counts --word 'heavy rain'", counts) == ["1 heavy rain fell"]
+    expect ranked("counts --word ''", counts).is_empty()
   })
 }
