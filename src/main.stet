@@ -193,6 +193,13 @@ fn run(options: Options) {
     }
   }
 
+  // In text, no file is read unless any `--word` is one whole word.
+  claim before io.reader_or_stdin(_) {
+    if options.command is :text(_) {
+      every typed in options.word { tokens.normalize_if_word(typed) is not none }
+    }
+  }
+
   match options.command {
     :text(text_options) => {
       headwords = read_headwords(text_options.headwords)

@@ -1028,3 +1028,15 @@ test "a whole word is taken even if the text lacks it, and counts take any --wor
     expect ranked("counts --word ''", counts).is_empty()
   })
 }
+
+test "in text, --word takes just what a list does, and no space around it" (glyphs: FewGlyphs)
+    with scenarios {
+  invisible = each("", "\u{200f}")
+  typed = glyphs.filter(glyph => glyph is not :wrap).map(glyph => glyph.text).join("") + invisible
+  with_tool(() => {
+    write_file("list", typed)
+    is_entry = run_command("text --hide list").exit_code == 0
+    is_word = is_entry and not typed.is_empty() and not typed.has(' ')
+    expect run_command("text --word={shlex.quote(typed)}").exit_code == if is_word { 0 } else { 2 }
+  })
+}
