@@ -78,9 +78,8 @@ None.
 - A word that counts as itself, though it's given as a form, is also just itself to `--word` and
   `--hide`. So hiding "leaves" hides neither "leaf" nor "leave", if it's given under both.
 - Headwords don't chain. With "find found" and "found founded", "founded" counts as "found".
-- In text, an entry in a list has to be one whole word with no punctuation around it, so "don't" and
-  "u.s.a" are fine, but "u.s.a.", "rains," and a hidden "of the" are refused. Invisible characters
-  that `--word` would drop, such as a direction mark, may be around it.
+- In text, invisible characters that are dropped from words, such as a direction mark, may be around
+  `--word` or an entry in a list. Spaces around a list's line are ignored, but not around `--word`.
 - In counts, a hidden word may have spaces or punctuation, and no entry that's UTF-8 is refused.
 - In both lists, blank lines, CRLF and byte-order marks are treated as in counts, and so is a stray
   carriage return or form feed at either end of a line, which is ignored.

@@ -108,6 +108,9 @@ in two files counts as itself.
   those that avoid each other have a minus sign on their log-likelihood.
 - `--by fisher` ranks by that probability. `--word rain`, `--min-count 5` and `--top 20` choose
   rows without changing any score, and `--format tsv` is for other programs.
+- In `text`, `--word` has to be one whole word with nothing visible and no space around it. So
+  `--word U.S` is fine, but `U.S.`, `'rain '`, `'heavy rain'` and `''` are wrong options. `counts`
+  takes any `--word`.
 - Giving `--word` twice is a wrong option. Apart from the two lists, any other option that's given
   twice keeps its last value.
 
@@ -144,6 +147,8 @@ Proved:
   that score is.
 - The ranking has just the pairs that `--word`, `--min-count` and `--hide` allow, once each and with
   their tables unchanged. The word that `--word` selects is never hidden.
+- `text` reads no file unless its `--word`, if it has one, passes the check for a whole word. Which
+  values pass, and that those are then taken, is only tested.
 - With `--top N` it has N of those pairs, or all if there are fewer. No pair that attracts is left
   out for a weaker one.
 - However long a word is, it can't widen a column of the table past a fixed limit. The proof doesn't

@@ -63,6 +63,7 @@ TextOptions is cli.Cli {
 
 CountsOptions is cli.Cli { file as "FILE" }
 
+type BadWord { typed: Text }
 type BadLine { reason: Text }
 type BadInput { place: Text, reason: Text }
 
@@ -202,8 +203,10 @@ fn run(options: Options) {
 
   match options.command {
     :text(text_options) => {
+      chosen =
+        options.word.map(typed => tokens.normalize_if_word(typed) else fail BadWord { typed })
       headwords = read_headwords(text_options.headwords)
-      word = options.word.first().map(typed => "{headwords.of(tokens.normalize(typed))}")
+      word = chosen.first().map(form => "{headwords.of(form)}")
       hidden = read_hidden(options.hide, entry => "{headwords.of(word_of(entry))}")
       text = read_text(text_options)
       if text_options.headwords.is_empty() {
@@ -245,6 +248,8 @@ fn main() -> u8 {
 
   run(options) catch failure {
     return match failure {
+      BadWord(bad) =>
+        complain(2, "--word: \"{bad.typed}\" isn't one word with no punctuation or space around it")
       BadInput(bad) => complain(1, "{bad.place}: {bad.reason}")
       io.Error(e) => complain(2, "{e}")
     }
