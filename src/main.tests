@@ -1040,3 +1040,32 @@ test "in text, --word takes just what a list does, and no space around it" (glyp
     expect run_command("text --word={shlex.quote(typed)}").exit_code == if is_word { 0 } else { 2 }
   })
 }
+
+test "initials after a hyphen or an apostrophe are counted whole" with scenarios {
+  input =
+    "Sold to non-U.S. firms. Sold to non-U.K. firms. Selon l’O.N.U. It isn't.U.S. firms agree.\n"
+  with_tool(() => {
+    expect run_command("text --format tsv", input: input) == CommandResult {
+      stdout: header
+        + "1\tsold\tto\t8.37577\t0.0476190\tattract\t2\t0\t0\t5\n"
+        + "2\tfirms\tagree\t5.74163\t0.142857\tattract\t1\t0\t0\t6\n"
+        + "3\tit\tisn't\t5.74163\t0.142857\tattract\t1\t0\t0\t6\n"
+        + "4\tselon\tl'o.n.u\t5.74163\t0.142857\tattract\t1\t0\t0\t6\n"
+        + "5\tto\tnon-u.k\t2.96904\t0.285714\tattract\t1\t1\t0\t5\n"
+        + "6\tto\tnon-u.s\t2.96904\t0.285714\tattract\t1\t1\t0\t5\n",
+    }
+  })
+}
+
+test "--word and both lists take initials after a hyphen or an apostrophe" with scenarios {
+  command = "text --word non-U.S --headwords heads.txt --hide hide.txt --format tsv"
+  input = "Many non-U.S. firms. The non-U.S. firms. Many non-U.K. firms. Selon l'O.N.U.\n"
+  with_tool(() => {
+    write_file("heads.txt", "non-u.s non-u.k\n")
+    write_file("hide.txt", "the\nl'o.n.u\n")
+    expect run_command(command, input: input) == CommandResult {
+      stdout: forms_header
+        + "1\tmany\tnon-u.s\t1.72609\t0.500000\tattract\t2\t0\t1\t1\tmany non-u.k 1, many non-u.s 1\n",
+    }
+  })
+}

@@ -78,6 +78,20 @@ test "an abbreviation is one word, and may end its sentence" {
   expect split("plan B.I agree.") == "plan b | i agree |"
 }
 
+test "initials may start after any hyphen, or after a first letter and its apostrophe" {
+  expect split("non-U.S. firms") == "non-u.s | firms"
+  expect split("l'ex-anti-U.R.S.S. a") == "l'ex-anti-u.r.s.s | a"
+  expect split("l'O.N.U. a") == "l'o.n.u | a"
+}
+
+test "initials are cut after any other apostrophe, and if they have no last stop" {
+  expect split("isn't.U.S.") == "isn't | u.s |"
+  expect split("dell'O.N.U.") == "dell'o | n.u |"
+  expect split("anti-l'O.N.U.") == "anti-l'o | n.u |"
+  expect split("U.S.A today") == "u.s | a today"
+  expect split("non-U.S firms") == "non-u | s firms"
+}
+
 test "a word is the same however it's typed" {
   expect split("CAFÉ cafe\u{301} Don’t ex\u{ad}tra") == "café café don't extra"
   expect split("well\u{2010}known well\u{2011}known") == "well-known well-known"
