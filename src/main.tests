@@ -1069,3 +1069,25 @@ test "--word and both lists take initials after a hyphen or an apostrophe" with 
     }
   })
 }
+
+type Passage = List<(Glyph, Text?)> where it.size <= 12
+
+test "every word that text lists is found by --word and by both lists, just as it's listed" (
+  passage: Passage,
+) with scenarios {
+  text = passage.map(((glyph, other)) => glyph.text + (other else "")).join("")
+  input = "and so {text}{each("a", "-U.S.", " l’É.U.")}"
+  with_tool(() => {
+    rows = ranked("text", input)
+    words = Set.of(rows.flat_map(row => row.split(' ').list()[1..].map(word => "{word}"))).keys()
+    for word in words {
+      expect not ranked("text --word {shlex.quote(word)}", input).is_empty()
+    }
+
+    write_file("hide", words.join("\n"))
+    expect ranked("text --hide hide", input).is_empty()
+
+    write_file("heads", "all {words.join(" ")}")
+    expect ranked("text --headwords heads", input) == ["- all all"]
+  })
+}

@@ -116,13 +116,14 @@ const spellings: List<List<Text>> = [
 ]
 
 test "retyping any one character of a short line changes no word and no boundary" {
+  initials = each("", ".a.")
   for number in 0..spellings.size.pow(4) {
     chosen = List.filled_by(4, at => number / spellings.size.pow(at) % spellings.size)
     plain = chosen.map(index => spellings[index][0])
-    expected = split(plain.join(""))
+    expected = split(plain.join("") + initials)
     for at, index in chosen {
       for spelling in spellings[index][1..] {
-        line = plain[..at].join("") + spelling + plain[at + 1..].join("")
+        line = plain[..at].join("") + spelling + plain[at + 1..].join("") + initials
         expect (line, split(line)) == (line, expected)
       }
     }
@@ -191,21 +192,30 @@ test "every character that Unicode calls a sentence terminal is a boundary" {
 }
 
 // Which marks are inside a word depends on their neighbors, so this tries all the short lines.
-const alphabet: List<Text> = ["a", "1", ".", "!", "-", " "]
+const alphabet: List<Text> = ["a", "1", ".", "!", "-", "'", " "]
 
-// Whether the stop is in a number, or has a lone letter on each side and then another stop.
+// Whether the stop is in a number, or is between two initials that have another stop after them.
 fn is_inner_stop(line: Str, at: Int) -> Bool {
   (before, after) = (line[..at], line[at + 1..])
   if before.ends_with("1") and after.starts_with("1") { return true }
-  before.ends_with("a")
-    and after.starts_with("a.")
-    and not ["aa", "1a", "a-a", "1-a"].any(ending => before.ends_with(ending))
+  before.strip_suffix("a") is some(start) and may_precede_initial(start) and after.starts_with("a.")
+}
+
+// An initial is a letter by itself. If it follows an apostrophe that's inside a word, then just the
+// word's first letter is before that.
+fn may_precede_initial(text: Str) -> Bool {
+  if text.strip_suffix("a'") is some(start) {
+    not ["a", "1", "a-", "1-", "a'", "1'"].any(ending => start.ends_with(ending))
+  } else {
+    not ["a", "1", "1'"].any(ending => text.ends_with(ending))
+  }
 }
 
 test "no letter, digit or sentence's end is lost from any short line" {
+  initials = each("", ".a.")
   for number in 0..alphabet.size.pow(6) {
-    line =
-      List.filled_by(6, at => alphabet[number / alphabet.size.pow(at) % alphabet.size]).join("")
+    parts = List.filled_by(6, at => alphabet[number / alphabet.size.pow(at) % alphabet.size])
+    line = parts.join("") + initials
     var expected = "", found = ""
     for at, byte in line.bytes {
       if byte is 'a' | '1' { expected.push(byte) }
@@ -213,7 +223,7 @@ test "no letter, digit or sentence's end is lost from any short line" {
     }
 
     _ = scan(line, [], [], token => match token {
-      :word(word) => found.add(word.replace(".", "").replace("-", ""))
+      :word(word) => found.add(word.replace(".", "").replace("-", "").replace("'", ""))
       :boundary => found.push('|')
     })
 
@@ -248,9 +258,10 @@ test "marks alone aren't a word, and nor are two words with no space between the
 const word_parts: List<Text> = ["a", "É", "ﬁ", "1", ".", ",", "’", "-", "\u{301}", "\u{ad}"]
 
 test "any word that a text has is accepted by itself, both as it's typed and as it's listed" {
+  initials = each("", ".a.")
   for number in 0..word_parts.size.pow(5) {
     parts = List.filled_by(5, at => word_parts[number / word_parts.size.pow(at) % word_parts.size])
-    _ = scan(parts.join(""), [], [], token => if token is :word(word) {
+    _ = scan(parts.join("") + initials, [], [], token => if token is :word(word) {
       listed = normalize(word)
       expect (word, normalize_if_word(word), normalize_if_word(listed)) == (word, listed, listed)
     })
