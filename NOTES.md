@@ -23,6 +23,7 @@ None.
 13. A text with no square brackets gives the same list with `--skip-brackets` as without it.
 14. `--skip-brackets` never adds, moves or removes the end of a sentence.
 15. Splitting a list's lines among several files never changes the output.
+16. Every word that `text` lists is accepted, just as it's listed, by `--word` and in both lists.
 
 ## Other rules that a user would notice
 - Word order matters: "heavy rain" and "rain heavy" are two pairs.
@@ -35,8 +36,10 @@ None.
 - A broken word isn't mended across an invisible character. So a direction mark or a zero-width
   joiner next to the hyphen, or at the start of the next line, leaves two words. So do a no-break
   space there, and a soft hyphen next to a plain one.
-- Stops between single letters ("U.S.A.", "e.g.") are inside the word, but the last ends the sentence.
-  `--word` takes a word as it's listed, so it's `--word U.S.A`, with no stop after it.
+- A single letter that ends a sentence is taken for an initial if more follow with no space, so
+  "plan-B.U.S." and "I'm.U.S." are one word each.
+- A hyphen that breaks a word is dropped before initials are looked for, so "non-" and then "U.S." on
+  the next line give "nonu".
 - The stop in "Dr. Smith" ends a sentence, since nothing can tell it from "Elm Dr. Heavy rain fell".
 - "1999.12" is a number, even where it's a stop and a footnote, so words are paired across it.
 - A form feed, a lone carriage return and Unicode's other line and paragraph separators end a sentence.
@@ -59,7 +62,10 @@ None.
   word with and without a zero-width joiner or non-joiner.
 - In counts, words are kept as they're spelled, and `--word` has to match exactly.
 - In text, "İ" counts as "i", and a Greek sigma is shown as "σ" or "ς" by its place in the word.
-- From text, only pairs that appear together at least once are listed.
+- An "i" with a dot above and another mark, such as one below, counts as two different words, by the
+  order of the marks. With a few rare marks, such as U+0345, it's listed in the other order, so
+  `--word` and the lists accept it but match the other word.
+ that appear together at least once are listed.
 - A line of counts holds two words, their joint count, each word's total and the grand total. With
   `--cells` it holds the two words and the table's four cells.
 - A line of counts that has tabs is split only at those, so its words may have spaces. Blank lines

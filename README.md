@@ -23,6 +23,12 @@ dividing line such as `=====` or `* * *`, and at the end of a file. Add `--lines
 alone, as headlines do. Case is ignored. Text has to be UTF-8, and languages such as Chinese need
 spaces put between their words first.
 
+Initials are one word, as in "U.S.A." and "e.g.", and their last stop ends the sentence. They may start
+after any hyphen inside a word, as in "non-U.S.", or after an apostrophe that has just the word's first
+letter before it, as in "l'O.N.U.". Those are listed as "non-u.s" and "l'o.n.u". After any other
+apostrophe the first stop ends the sentence, so "isn't.U.S." is two sentences, and "dell'O.N.U." is cut
+into "dell'o" and "n.u". Initials with no last stop are cut too, so "U.S.A" gives "u.s" and "a".
+
 A word that's broken by a hyphen at the end of a line is counted whole, but not with `--lines` or
 across files. The hyphen is always dropped, so "well-" and then "known" count as "wellknown", apart
 from "well-known".

@@ -155,9 +155,19 @@ fn is_between_digits(before: Str, after: Str) -> Bool {
 }
 
 fn is_between_initials(before: Str, after: Str) -> Bool {
-  previous = before.cut_last('.').1 else before
   (next, some(_)) = after.cut('.') else return false
-  is_one_letter(next) and is_one_letter(previous)
+  is_one_letter(next) and ends_with_initial(before)
+}
+
+// As "U", "U.S", "non-U" and "l'O" do, but not "isn't".
+fn ends_with_initial(word: Str) -> Bool {
+  (start, last) = unicode.split_suffix_where(word, c => is_word_char(c) or extends_word(c))
+  if not is_one_letter(last) { return false }
+
+  mark = start.chars.next_back() else return true
+  mark == '.'
+    or is_hyphen(mark)
+    or (is_apostrophe(mark) and is_one_letter(start[..start.size - mark.utf8_size()]))
 }
 
 fn is_one_letter(text: Str) -> Bool {
