@@ -1091,3 +1091,16 @@ test "every word that text lists is found by --word and by both lists, just as i
     expect ranked("text --headwords heads", input) == ["- all all"]
   })
 }
+
+test "a sentence ends at the typed Bengali stop, and at the Arabic end of a verse" with scenarios {
+  input = "আজ বৃষ্টি\u{9f7} কাল রোদ\u{9f7} heavy rain\u{6dd}strong wind \u{6dd} heavy rain\n"
+  with_tool(() => {
+    expect run_command("text --format tsv", input: input) == CommandResult {
+      stdout: header
+        + "1\theavy\train\t6.73012\t0.100000\tattract\t2\t0\t0\t3\n"
+        + "2\tstrong\twind\t5.00402\t0.200000\tattract\t1\t0\t0\t4\n"
+        + "3\tআজ\tবৃষ্টি\t5.00402\t0.200000\tattract\t1\t0\t0\t4\n"
+        + "4\tকাল\tরোদ\t5.00402\t0.200000\tattract\t1\t0\t0\t4\n",
+    }
+  })
+}
