@@ -191,6 +191,51 @@ test "every character that Unicode calls a sentence terminal is a boundary" {
   }
 }
 
+// All the stops but ".", which may be inside a word. These don't come from the code's own list.
+fn stops() -> List<Char> {
+  var marks = (
+    "…‥⋯︙❓❔❕❗\u{37e}\u{5c3}\u{6dd}\u{9f7}๚๛།༎༏༐༑༒" + "\r\u{b}\u{c}\u{85}\u{2028}\u{2029}"
+  ).char_list()
+  ranges = unicode.property_ranges("Sentence_Terminal") else panic("Unicode has this property")
+  for range in ranges.chunks(2) {
+    for code in range[0]..=range[1] {
+      marks.push(Char.of(u32(code)) else panic("it's a character"))
+    }
+  }
+
+  marks.filter(mark => mark != '.')
+}
+
+const neighbors: List<Text> = [
+  "",
+  " ",
+  "a",
+  "1",
+  "ب",
+  "বৃ",
+  "\u{301}",
+  "\u{ad}",
+  "\u{200d}",
+  "-",
+  "'",
+  ".b.",
+]
+
+test "every stop ends a sentence wherever it stands, and is never part of a word" {
+  for mark in stops() {
+    for before in neighbors {
+      for after in neighbors {
+        line = "a{before}{mark}{after}c"
+        expect (line, split(line)) == (line, split("a{before}!{after}c"))
+        expect normalize_if_word(line) is none
+      }
+    }
+
+    expect (split("{mark}"), split("{mark}a{mark}")) == ("|", "| a |")
+    expect normalize_if_word("a{mark}") is none and normalize_if_word("{mark}a") is none
+  }
+}
+
 // Which marks are inside a word depends on their neighbors, so this tries all the short lines.
 const alphabet: List<Text> = ["a", "1", ".", "!", "-", "'", " "]
 
