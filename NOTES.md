@@ -1,7 +1,9 @@
 # Notes
 
 ## Open questions about the spec
-None.
+- Should the Arabic sign for a disputed end of a verse (U+08E2) end a sentence, as U+06DD does? The
+  ticket names only U+06DD and keeps all other answers, so U+08E2 is still part of the word before it,
+  and joins that to a word straight after it.
 
 ## Rules that must always hold
 1. Two words from different sentences are never counted as a pair, or joined into one word.
@@ -46,7 +48,9 @@ None.
 - A mark that's often typed for a script's stop ends a sentence that has a letter of that script in
   it so far: `;` for Greek, `:` for Armenian, `|` for Devanagari, Bengali, Gurmukhi and Odia, and
   `::` or `፡፡` for Ethiopic.
-- A line that has only spaces and invisible formatting characters is blank.
+- ৷ (U+09F7), which is typed for the Bengali stop, and the Arabic end-of-verse sign (U+06DD) end a
+  sentence in any script. A verse's number after that sign is the first word of the next sentence.
+ and invisible formatting characters is blank.
 - A dividing line has no word and at least three visible characters. Spaces, control characters and
   invisible formatting ones don't count. So a line with only ",", "--" or ">" ends no sentence.
 - A heading or a list item with no stop, blank line or dividing line after it is paired with the next

@@ -77,6 +77,8 @@ fn ends_sentence(c: Char) -> Bool {
     // Unicode doesn't list these, nor the ellipsis above.
     '‥' | '⋯' | '︙' | '❓'..='❕' | '❗' => true
     '\u{5c3}' | '\u{e5a}' | '\u{e5b}' | '\u{f0d}'..='\u{f12}' => true  // Hebrew, Thai and Tibetan.
+    '\u{6dd}' => true  // The end of an Arabic verse.
+    '\u{9f7}' => true  // This is meant for sums of money, but is typed for the Bengali stop.
     else => Int(c) > 127 and terminals.chunks(2).any(range => range[0] <= Int(c) <= range[1])
   }
 }
@@ -118,7 +120,9 @@ pub fn is_accent(c: Char) -> Bool {
 fn extends_word(c: Char) -> Bool {
   match unicode.category(c) {
     :nonspacing_mark | :spacing_mark | :enclosing_mark => true
-    :format => c != '\u{200b}'  // A zero-width space is there to separate words.
+
+    // A zero-width space is there to separate words, and the end of a verse is a stop.
+    :format => c is not '\u{200b}' | '\u{6dd}'
     else => false
   }
 }
