@@ -20,7 +20,7 @@ pub inline fn scan(line: Str, skipped: [Aside], take open: Scripts, handle: fn(T
     return []
   }
 
-  var rest = line, scripts = open, ahead = skipped
+  var rest = line, scripts = open
   while rest.chars.first() is some(next) {
     if is_word_char(next) {
       word = rest[..word_size(rest)]
@@ -28,10 +28,7 @@ pub inline fn scan(line: Str, skipped: [Aside], take open: Scripts, handle: fn(T
         for c in word.chars { scripts.push_unique(unicode.script(c)) }
       }
 
-      at = line.size - rest.size
-      while ahead.first() is some(aside) and aside.closing < at { ahead = ahead[1..] }
-      is_skipped = ahead.first() is some(aside) and aside.opening < at
-      if not is_skipped { handle(:word(word)) }
+      if skipped.is_empty() or not is_inside(skipped, line.size - rest.size) { handle(:word(word)) }
       rest = rest[word.size..]
     } else {
       if ends_sentence(next) or scripts.any(script => starts_with_stand_in(rest, script)) {
@@ -44,6 +41,12 @@ pub inline fn scan(line: Str, skipped: [Aside], take open: Scripts, handle: fn(T
   }
 
   scripts
+}
+
+// The asides are in order, and don't overlap.
+fn is_inside(skipped: [Aside], at: Int) -> Bool {
+  next = skipped.partition_point(aside => aside.closing < at)
+  skipped.get(next) is some(aside) and aside.opening < at
 }
 
 fn looks_blank(line: Str) -> Bool {
