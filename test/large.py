@@ -94,6 +94,15 @@ def check_lists():
     assert [row[1:] for row in shown] == [row[1:] for row in rows if hidden.isdisjoint(row[1:3])]
     assert all(row[0] in (str(at + 1), "-") for at, row in enumerate(shown))
 
+    # Each list is dealt out among 500 files.
+    arguments = ["text"]
+    for option, entries in ("headwords", list(map(" ".join, lines))), ("hide", hide):
+        for number in range(500):
+            with open(f"{option}{number}", "w") as file:
+                file.write("\n".join(entries[number::500]))
+            arguments += [f"--{option}", f"{option}{number}"]
+    assert rows_of(arguments, text) == shown
+
 
 def check_broken_word():
     """One word that runs over a million lines, and then a dividing line of a million marks."""
@@ -117,6 +126,15 @@ def check_asides():
         assert sorted(tuple(row[1:3]) for row in rows) == sorted(zip(kept, kept[1:])), rows
         assert all(sum(map(int, row[6:])) == len(kept) - 1 for row in rows), rows
 
+    rows = rows_of(["text", "--skip-brackets"], "heavy [3.14] rain [laughs.] " * many)
+    assert [row[1:3] + row[6:] for row in rows] == [["heavy", "rain", str(many), "0", "0", "0"]]
+
+
+def check_initials():
+    """One word with a million hyphens, and then a million initials."""
+    word = "l'" + "a-" * 1_000_000 + "b." * 1_000_000
+    assert [row[1:3] for row in rows_of(["text"], f"so {word} rain")] == [["so", word[:-1]]]
+
 
 def check_counts():
     """200,000 pairs from a collection of a trillion pairings."""
@@ -138,5 +156,6 @@ def check_counts():
 check_text()
 check_broken_word()
 check_asides()
+check_initials()
 check_counts()
 check_lists()
