@@ -50,7 +50,7 @@
   `::` or `፡፡` for Ethiopic.
 - ৷ (U+09F7), which is typed for the Bengali stop, and the Arabic end-of-verse sign (U+06DD) end a
   sentence in any script. A verse's number after that sign is the first word of the next sentence.
- and invisible formatting characters is blank.
+- A line that has only spaces and invisible formatting characters is blank.
 - A dividing line has no word and at least three visible characters. Spaces, control characters and
   invisible formatting ones don't count. So a line with only ",", "--" or ">" ends no sentence.
 - A heading or a list item with no stop, blank line or dividing line after it is paired with the next
@@ -69,7 +69,7 @@
 - An "i" with a dot above and another mark, such as one below, counts as two different words, by the
   order of the marks. With a few rare marks, such as U+0345, it's listed in the other order, so
   `--word` and the lists accept it but match the other word.
- that appear together at least once are listed.
+- From text, only pairs that appear together at least once are listed.
 - A line of counts holds two words, their joint count, each word's total and the grand total. With
   `--cells` it holds the two words and the table's four cells.
 - A line of counts that has tabs is split only at those, so its words may have spaces. Blank lines

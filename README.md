@@ -23,11 +23,12 @@ dividing line such as `=====` or `* * *`, and at the end of a file. Add `--lines
 alone, as headlines do. Case is ignored. Text has to be UTF-8, and languages such as Chinese need
 spaces put between their words first.
 
-Initials are one word, as in "U.S.A." and "e.g.", and their last stop ends the sentence. They may start
-after any hyphen inside a word, as in "non-U.S.", or after an apostrophe that has just the word's first
-letter before it, as in "l'O.N.U.". Those are listed as "non-u.s" and "l'o.n.u". After any other
-apostrophe the first stop ends the sentence, so "isn't.U.S." is two sentences, and "dell'O.N.U." is cut
-into "dell'o" and "n.u". Initials with no last stop are cut too, so "U.S.A" gives "u.s" and "a".
+Initials are one word, as in "U.S.A." and "e.g.", and their last stop ends the sentence. They may
+start after any hyphen inside a word, as in "non-U.S.", or after an apostrophe that has just the
+word's first letter before it, as in "l'O.N.U.". Those are listed as "non-u.s" and "l'o.n.u". After
+any other apostrophe the first stop ends the sentence, so "isn't.U.S." is two sentences, and
+"dell'O.N.U." is cut into "dell'o" and "n.u". Initials with no last stop are cut too, so a text's
+"U.S.A" gives "u.s" and "a".
 
 A word that's broken by a hyphen at the end of a line is counted whole, but not with `--lines` or
 across files. The hyphen is always dropped, so "well-" and then "known" count as "wellknown", apart
@@ -153,10 +154,10 @@ Proved:
   that score is.
 - The ranking has just the pairs that `--word`, `--min-count` and `--hide` allow, once each and with
   their tables unchanged. The word that `--word` selects is never hidden.
-- `text` reads no file unless its `--word`, if it has one, passes the check for a whole word. Which
-  values pass, and that those are then taken, is only tested.
 - With `--top N` it has N of those pairs, or all if there are fewer. No pair that attracts is left
   out for a weaker one.
+- `text` reads no file unless its `--word`, if it has one, passes the check for a whole word. Which
+  values pass, and that those are then taken, is only tested.
 - However long a word is, it can't widen a column of the table past a fixed limit. The proof doesn't
   say what that limit is.
 
@@ -174,6 +175,7 @@ Only tested:
   broken word joins count as one, so an aside can run across those.
 - Splitting a line of counts into fields, and stopping at a line that isn't accepted.
 - Reading the two lists, which entries are refused, and that `--word` and `--hide` go by headwords.
+- That `--word` and both lists accept every word that `text` lists.
 - That splitting a list among several files changes nothing, and what other repeated options do.
 - Putting a pair's forms in order, and how many of them are shown.
 - What the warning about totals says, including which line it names.
