@@ -2,6 +2,30 @@
 import server/scenarios { CommandResult, run_command }
 import ../main { header, ranked, with_tool }
 
+test "the help for text gives the shared options, and then its own" with scenarios {
+  with_tool(() => {
+    expect run_command("text --help") == CommandResult {
+      stdout: """
+        usage: collocate text [options] [FILE...]
+        count the pairs in UTF-8 text, and score them
+          FILE              standard input if there are none
+          --by NAME         the score to rank by (one of likelihood, fisher) (likelihood by default)
+          -n, --top N       show only the first N pairs
+          --min-count N     show only pairs that appear together at least N times (at least 0) (0 by default)
+          --word WORD       show only pairs that have this word
+          --hide FILE       hide pairs that have a word in this file, one per line (can be repeated)
+          --format NAME     aligned columns, or tab-separated values (one of table, tsv) (table by default)
+          -w, --window N    pair each word with the next N in its sentence (1 by default)
+          --lines           end a sentence at the end of every line too
+          --skip-brackets   skip asides in square brackets, such as "[sic]"
+          --headwords FILE  group forms by lines such as "rain rains rained" (can be repeated)
+          -h, --help
+
+        """,
+    }
+  })
+}
+
 test "the help says that just the lists can be repeated" with scenarios {
   (command, expected) = each(("", "--hide"), ("counts", "--hide"), ("text", "--hide --headwords"))
   with_tool(() => {
@@ -25,6 +49,24 @@ test "any other option that's given twice keeps its last value" with scenarios {
   with_tool(() => {
     expect run_command("text {option} {first} {option} {last}", input: "a b c d")
       == run_command("text {option} {last}", input: "a b c d")
+  })
+}
+
+test "the last -w counts, and a long word pushes only its own row out of line" with scenarios {
+  input = "Chronic pneumonoultramicroscopicsilicovolcanoconiosis. Very heavy rain fell.\n"
+  with_tool(() => {
+    expect run_command("text -w 3 -w 2", input: input) == CommandResult {
+      stdout: """
+        rank  first    second  log_likelihood  fisher_p  relation  both  first_only  second_only  neither
+           1  chronic  pneumonoultramicroscopicsilicovolcanoconiosis         5.40673  0.166667  attract      1           0            0        5
+           2  rain     fell           2.63415  0.333333  attract      1           0            1        4
+           3  very     heavy          2.63415  0.333333  attract      1           1            0        4
+           4  heavy    fell          0.366900  0.600000  attract      1           1            1        3
+           5  heavy    rain          0.366900  0.600000  attract      1           1            1        3
+           6  very     rain          0.366900  0.600000  attract      1           1            1        3
+
+        """,
+    }
   })
 }
 

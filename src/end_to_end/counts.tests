@@ -14,6 +14,40 @@ test "gathered counts are scored and ranked" with scenarios {
   })
 }
 
+test "a table lines up counts in the billions, with partners first and avoiders last"
+    with scenarios {
+  input = "the of 0 500000000 400000000 8000000000\n"
+    + "blue table 25 400000 500000 8000000000\n"
+    + "heavy rain 45000 900000 1500000 8000000000\n"
+    + "hocus pocus 700 700 700 8000000000\n"
+    + "strong rain 120 2000000 1500000 8000000000\n"
+  with_tool(() => {
+    expect run_command("counts", input: input) == CommandResult {
+      stdout: """
+        rank  first   second  log_likelihood        fisher_p  relation   both  first_only  second_only     neither
+           1  heavy   rain            416703  2.53352e-90489  attract   45000      855000      1455000  7997645000
+           2  hocus   pocus          24152.3   1.66419e-5243  attract     700           0            0  7999999300
+           -  blue    table                0        0.526606  neutral      25      399975       499975  7999100025
+           -  strong  rain          -236.612         1.00000  avoid       120     1999880      1499880  7996500120
+           -  the     of          -5.30119e7         1.00000  avoid         0   500000000    400000000  7100000000
+
+        """,
+    }
+  })
+}
+
+test "cells are scored and ranked, even for a word that was never seen" with scenarios {
+  input = "rare pair 1 0 0 399\ncommon pair 120 80 88 112\nunseen word 0 0 30 370\n"
+  with_tool(() => {
+    expect run_command("counts --cells --by fisher --format tsv", input: input) == CommandResult {
+      stdout: header
+        + "1\tcommon\tpair\t10.3010\t0.000941366\tattract\t120\t80\t88\t112\n"
+        + "2\trare\tpair\t13.9804\t0.00250000\tattract\t1\t0\t0\t399\n"
+        + "-\tunseen\tword\t0\t1.00000\tneutral\t0\t0\t30\t370\n",
+    }
+  })
+}
+
 test "either score can order the list" with scenarios {
   input = "rare pair 1 0 0 99\ncommon pair 120 80 88 112\n"
   stderr = warning("standard input", 2, 400, 100)
@@ -74,6 +108,27 @@ test "counts that can't be true are refused, even if the options would hide them
   with_tool(() => {
     expect run_command("counts --word a {layout}", input: "a b 1 1 1 1\n{line}\n")
       == CommandResult { exit_code: 1, stderr: "collocate: standard input, line 2: {reason}\n" }
+  })
+}
+
+test "a line that --word would leave out is refused under its own number" with scenarios {
+  with_tool(() => {
+    outcome = run_command(
+      "counts --word rain",
+      input: "heavy rain 8 10 20 100\n\nstrong wind 1 60 50 100\n",
+    )
+    expect (outcome.exit_code, outcome.stdout) == (1, "")
+    expect outcome.stderr.contains("line 3: these counts can't all be true")
+  })
+}
+
+test "a pair is a repeat only if it has the same order and the same case" with scenarios {
+  input = "heavy rain 8 10 20 100\nrain heavy 1 20 10 100\nHeavy rain 2 5 20 100\nheavy rain 8 10 20 100\n"
+  with_tool(() => {
+    expect run_command("counts", input: input) == CommandResult {
+      exit_code: 1,
+      stderr: "collocate: standard input, line 4: this pair is on an earlier line too\n",
+    }
   })
 }
 

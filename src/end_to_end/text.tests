@@ -15,6 +15,17 @@ test "text is counted, scored and ranked" with scenarios {
   })
 }
 
+test "an empty text gives a table with just its heading" with scenarios {
+  with_tool(() => {
+    expect run_command("text") == CommandResult {
+      stdout: """
+        rank  first  second  log_likelihood  fisher_p  relation  both  first_only  second_only  neither
+
+        """,
+    }
+  })
+}
+
 test "the window can be widened, but not past a sentence" with scenarios {
   with_tool(() => {
     expect ranked("text", "a b c. d") == ["1 a b", "2 b c"]
@@ -73,6 +84,24 @@ test "a sentence ends at the typed Bengali stop, and at the Arabic end of a vers
         + "2\tstrong\twind\t5.00402\t0.200000\tattract\t1\t0\t0\t4\n"
         + "3\tআজ\tবৃষ্টি\t5.00402\t0.200000\tattract\t1\t0\t0\t4\n"
         + "4\tকাল\tরোদ\t5.00402\t0.200000\tattract\t1\t0\t0\t4\n",
+    }
+  })
+}
+
+test "one text may mix scripts, stops and spellings" with scenarios {
+  input = "Έχεις\nLinux; Ναι. It rained; we left. वह आया| बारिश हुई. "
+    + "Don’t go. DON'T GO. İyi café. iyi cafe\u{301}.\n"
+  with_tool(() => {
+    expect run_command("text --format tsv", input: input) == CommandResult {
+      stdout: header
+        + "1\tdon't\tgo\t10.0080\t0.0222222\tattract\t2\t0\t0\t8\n"
+        + "2\tiyi\tcafé\t10.0080\t0.0222222\tattract\t2\t0\t0\t8\n"
+        + "3\tit\trained\t6.50166\t0.100000\tattract\t1\t0\t0\t9\n"
+        + "4\trained\twe\t6.50166\t0.100000\tattract\t1\t0\t0\t9\n"
+        + "5\twe\tleft\t6.50166\t0.100000\tattract\t1\t0\t0\t9\n"
+        + "6\tέχεις\tlinux\t6.50166\t0.100000\tattract\t1\t0\t0\t9\n"
+        + "7\tबारिश\tहुई\t6.50166\t0.100000\tattract\t1\t0\t0\t9\n"
+        + "8\tवह\tआया\t6.50166\t0.100000\tattract\t1\t0\t0\t9\n",
     }
   })
 }
