@@ -3,65 +3,17 @@ import cli
 import io
 import system
 import unicode
-import ./contingency { Count, Table }
+import ./contingency { Table }
 import ./corpus { Corpus }
 import ./forms { Written }
 import ./gathered { Gathered, Mismatch }
 import ./headwords { Headwords }
 import ./mender { Mender }
-import ./pairings { Window }
-import ./ranking { Measure, Pair }
-import ./report { Format }
-import ./shortlist { Selection, Top }
+import ./options { CountsOptions, Options, TextOptions, print_help }
+import ./ranking { Pair }
+import ./report
+import ./shortlist { Selection }
 import ./tokens
-
-// Ranks pairs of words by how much more often they appear together than chance predicts.
-data Options {
-  measure: Measure = :likelihood,  // the score to rank by
-  top: Top?,                       // show only the first N pairs
-  min_count: Count = 0,            // show only pairs that appear together at least N times
-  word: AtMostOne,                 // show only pairs that have this word
-  hide: List<cli.File>,            // hide pairs that have a word in this file, one per line
-  format: Format = :table,         // aligned columns, or tab-separated values
-  command: Command,
-}
-
-// An option that isn't a List would just keep its last value.
-type AtMostOne = List<Text> where it.size <= 1, "can only be given once"
-
-type Command =
-  // count the pairs in UTF-8 text, and score them
-  | text(TextOptions)
-  // score lines of FIRST SECOND BOTH FIRST_TOTAL SECOND_TOTAL TOTAL
-  | counts(CountsOptions)
-
-data TextOptions {
-  files: List<cli.FileOrDash>,  // standard input if there are none
-  window: Window = 1,           // pair each word with the next N in its sentence
-  lines: Bool,                  // end a sentence at the end of every line too
-  skip_brackets: Bool,          // skip asides in square brackets, such as "[sic]"
-  headwords: List<cli.File>,    // group forms by lines such as "rain rains rained"
-}
-
-data CountsOptions {
-  file: cli.FileOrDash?,  // standard input if there's none
-  cells: Bool,            // read lines of FIRST SECOND BOTH FIRST_ONLY SECOND_ONLY NEITHER
-}
-
-Options is cli.Cli {
-  measure as "--by",
-  top as "-n --top",
-  word as "--word WORD",
-  hide as "--hide FILE",
-  format as "--format",
-  command as "COMMAND"
-}
-
-TextOptions is cli.Cli {
-  files as "FILE", window as "-w --window", headwords as "--headwords FILE"
-}
-
-CountsOptions is cli.Cli { file as "FILE" }
 
 type BadWord { typed: Text }
 type BadLine { reason: Text }
@@ -227,16 +179,6 @@ fn run(options: Options) {
 
 fn complain(exit_code: u8, message: Str) -> u8 {
   io.report(exit_code, "collocate: {system.unquoted_line(message)}")
-}
-
-// The help that cli writes says that every List can be repeated, which isn't so for `--word`.
-fn print_help(help: [LogLine]) {
-  for line in help {
-    text = line.unquoted()
-    Console.print(
-      if text.starts_with("  --word ") { text.trim_suffix(" (can be repeated)") } else { text }
-    )
-  }
 }
 
 fn main() -> u8 {
