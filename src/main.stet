@@ -1,73 +1,19 @@
 // The command line, and the reading and writing that it asks for.
 import cli
 import io
-import system
-import unicode
 import ./contingency { Table }
 import ./corpus { Corpus }
 import ./forms { Written }
 import ./gathered { Gathered, Mismatch }
-import ./headwords { Headwords }
+import ./input { for_each_line }
+import ./lists
 import ./mender { Mender }
+import ./messages { Invalid, Refusal, complain }
 import ./options { CountsOptions, Options, TextOptions, print_help }
 import ./ranking { Pair }
 import ./report
 import ./shortlist { Selection }
 import ./tokens
-
-type BadWord { typed: Text }
-type BadLine { reason: Text }
-type BadInput { place: Text, reason: Text }
-
-fn place_in(file: cli.File?, line_number: Int) -> Text {
-  "{file?.text() else "standard input"}, line {line_number}"
-}
-
-// Reads standard input if there's no file. Adds the place to any BadLine that `handle` fails with.
-fn for_each_line(file: cli.File?, handle: fn(Str, Int) fails BadLine) {
-  var line_number = 0
-  io.reader_or_stdin(file?.path()).each_line(bytes => {
-    line_number += 1
-    line = bytes.utf8() else fail BadLine { reason: "this line isn't UTF-8" }
-
-    // Files that were joined leave their byte-order marks at the start of later lines.
-    (_, unmarked) = unicode.split_prefix_where(line, c => c == '\u{feff}')
-    handle(unmarked, line_number)
-  }) catch BadLine { reason } {
-    fail BadInput { place: place_in(file, line_number), reason }
-  }
-}
-
-// Passes on the lines that aren't blank, from each of the list's files in turn.
-fn for_each_line_of_list(list: [cli.File], handle: fn(Str) fails BadLine) {
-  for file in list {
-    for_each_line(file, (line, _) => if not line.is_blank() { handle(line.trim()) })
-  }
-}
-
-// An entry that isn't one word could never match anything in a text.
-fn word_of(entry: Str) -> Text {
-  tokens.normalize_if_word(entry)
-    else fail BadLine { reason: "\"{entry}\" isn't one word with no punctuation around it" }
-}
-
-const separators = ascii_set(" \t")
-
-fn read_headwords(list: [cli.File]) -> Headwords {
-  var headwords = Headwords()
-  for_each_line_of_list(list, line => {
-    words = line.split_in(separators).filter(entry => not entry.is_empty()).map(word_of)
-    headwords.add(words[0], words[1..])
-  })
-
-  headwords
-}
-
-fn read_hidden(list: [cli.File], counted_as: fn(Str) -> Text fails BadLine) -> Set<Text> {
-  var hidden = Set<Text>()
-  for_each_line_of_list(list, entry => hidden.add(counted_as(entry)))
-  hidden
-}
 
 fn read_text(options: TextOptions) -> Corpus {
   claim if succeeds {
@@ -103,16 +49,17 @@ fn read_text(options: TextOptions) -> Corpus {
 fn read_counts(options: CountsOptions) -> Gathered {
   var counts = Gathered(if options.cells { :cells } else { :totals })
   for_each_line(options.file?.file(), (line, line_number) => {
-    counts.add_line(line, line_number) catch problem { fail BadLine { reason: problem.message() } }
+    counts.add_line(line, line_number) catch problem { fail Invalid { reason: problem.message() } }
   })
 
   counts
 }
 
 fn warn_of(mismatch: Mismatch, file: cli.File?) {
-  message = "{place_in(file, mismatch.line_number)}: warning: "
-    + "the total is {mismatch.total} here, but {mismatch.first_total} on the first line of counts"
-  Log.line("collocate: {system.unquoted_line(message)}")
+  messages.warn(
+    messages.line_of(file, mismatch.line_number),
+    "the total is {mismatch.total} here, but {mismatch.first_total} on the first line of counts",
+  )
 }
 
 fn print_ranking(
@@ -155,11 +102,14 @@ fn run(options: Options) {
 
   match options.command {
     :text(text_options) => {
-      chosen =
-        options.word.map(typed => tokens.normalize_if_word(typed) else fail BadWord { typed })
-      headwords = read_headwords(text_options.headwords)
+      chosen = options.word.map(typed => lists.word_of(typed, :option)) catch Invalid { reason } {
+        fail Refusal { place: :option("--word"), reason }
+      }
+
+      headwords = lists.read_headwords(text_options.headwords)
       word = chosen.first().map(form => "{headwords.of(form)}")
-      hidden = read_hidden(options.hide, entry => "{headwords.of(word_of(entry))}")
+      hidden =
+        lists.read_hidden(options.hide, entry => "{headwords.of(lists.word_of(entry, :list))}")
       text = read_text(text_options)
       if text_options.headwords.is_empty() {
         print_ranking(text.pairs(), word, hidden, none, options)
@@ -169,16 +119,12 @@ fn run(options: Options) {
       }
     }
     :counts(counts_options) => {
-      hidden = read_hidden(options.hide, entry => entry)
+      hidden = lists.read_hidden(options.hide, entry => entry)
       counts = read_counts(counts_options)
       if counts.mismatch is some(mismatch) { warn_of(mismatch, counts_options.file?.file()) }
       print_ranking(counts.pairs(), options.word.first(), hidden, none, options)
     }
   }
-}
-
-fn complain(exit_code: u8, message: Str) -> u8 {
-  io.report(exit_code, "collocate: {system.unquoted_line(message)}")
 }
 
 fn main() -> u8 {
@@ -190,9 +136,7 @@ fn main() -> u8 {
 
   run(options) catch failure {
     return match failure {
-      BadWord(bad) =>
-        complain(2, "--word: \"{bad.typed}\" isn't one word with no punctuation or space around it")
-      BadInput(bad) => complain(1, "{bad.place}: {bad.reason}")
+      Refusal(refusal) => complain(refusal.exit_code(), refusal.message())
       io.Error(e) => complain(2, "{e}")
     }
   }
