@@ -7,7 +7,7 @@ import ./ranking { Entry, Pair }
 part proofs/forms
 
 // A text's pairs before they were grouped, and the list that they were grouped by.
-pub data Written { pairs: [Pair], headwords: read Headwords }
+pub data Written { pairs: List<Pair>, headwords: read Headwords }
 
 // For each pair of headwords, the written pairs that count as it.
 pub type Forms = Map<(Str, Str), List<read Pair>>
