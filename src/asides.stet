@@ -1,5 +1,5 @@
 // Finds the asides in a line of text, such as "[12]" and "[see [3] below]".
-import ./tokens
+import ./sentences
 
 // The byte offsets of a "[" and of the "]" that matches it.
 pub data Aside { opening: Size, closing: Size }
@@ -55,9 +55,15 @@ pub fn find(line: Str) -> List<Aside> {
   asides
 }
 
+// This searches by halves, so the asides have to be in order and apart, as `find` returns them.
+pub fn is_inside(asides: [Aside], at: Int) -> Bool {
+  next = asides.partition_point(aside => aside.closing < at)
+  asides.get(next) is some(aside) and aside.opening < at
+}
+
 // Files are only split at line feeds, so what's read as one line may have other kinds of break.
 fn has_break_at(line: Str, at: Int) -> Bool {
-  line.bytes.decode_char(at) is some((c, _)) and tokens.is_line_break(c)
+  line.bytes.decode_char(at) is some((c, _)) and sentences.is_line_break(c)
 }
 
 // Each "]" matches the nearest "[" before it that's still open.

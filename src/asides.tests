@@ -1,3 +1,5 @@
+import ./tokens
+
 fn found_in(line: Str) -> List<Text> {
   find(line).map(aside => "{line[aside.opening..=aside.closing]}")
 }
@@ -45,7 +47,7 @@ test "every short line has the asides that a plain model finds" {
 }
 
 // Returns the line's words, with a bar for each boundary, and the scripts that it leaves open.
-fn scanned(line: Str, skipped: [Aside]) -> (List<Text>, tokens.Scripts) {
+fn scanned(line: Str, skipped: [Aside]) -> (List<Text>, sentences.Scripts) {
   var parts = List<Text>()
   scripts = tokens.scan(line, skipped, [], token => match token {
     :word(word) => parts.push(word)

@@ -4,7 +4,9 @@ import ./contingency
 import ./headwords { Headwords }
 import ./pairings { Pairings, Window, Word, in_sentence }
 import ./ranking { Pair }
-import ./tokens { Scripts, Token }
+import ./sentences { Scripts }
+import ./spellings { normalize }
+import ./tokens { Token }
 
 part proofs/corpus
 
@@ -42,10 +44,10 @@ fn Corpus.add(edit self, token: Token) {
   claim @window == old @window
   claim @history
     == old @history
-      + [if token is :word(spelling) { :word(tokens.normalize(spelling)) } else { :boundary }]
+      + [if token is :word(spelling) { :word(normalize(spelling)) } else { :boundary }]
 
   match token {
-    :word(spelling) => @add_word(tokens.normalize(spelling))
+    :word(spelling) => @add_word(normalize(spelling))
     :boundary => @end_sentence()
   }
 }

@@ -3,7 +3,7 @@ import cli
 import ./headwords { Headwords }
 import ./input { for_each_line }
 import ./messages { Invalid }
-import ./tokens
+import ./words { normalize_if_word }
 
 const separators = ascii_set(" \t")
 
@@ -39,6 +39,6 @@ pub table Origin | forbidden: Str {
 
 // An entry that isn't one word could never match anything in a text.
 pub fn word_of(entry: Str, origin: Origin) -> Text {
-  tokens.normalize_if_word(entry)
+  normalize_if_word(entry)
     else fail Invalid { reason: "\"{entry}\" isn't one word with no {origin.forbidden} around it" }
 }

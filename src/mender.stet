@@ -3,7 +3,7 @@
 // It joins whole lines, before they're split into words, because whether a stop or an apostrophe is
 // inside a word depends on what's on both sides of it.
 import unicode
-import ./tokens
+import ./characters { is_accent, is_hyphen, is_letter }
 
 pub type Mender {
   // The lines that are waiting to see whether the next one goes on with their last word. They're
@@ -18,7 +18,7 @@ const padding = ascii_set(" \t")
 // Passes on the lines that are now known to be whole.
 pub fn Mender.add_line(edit self, line: Str, handle: fn(Str)) {
   unindented = line.trim_start_chars(padding)
-  goes_on = not @held.is_empty() and unindented.chars.first() is some(c) and tokens.is_letter(c)
+  goes_on = not @held.is_empty() and unindented.chars.first() is some(c) and is_letter(c)
   if not goes_on { @flush(handle) }
 
   if before_break(unindented) is some(start) {
@@ -44,8 +44,8 @@ fn before_break(line: Str) -> Str? {
   if not may_break_word(mark) { return none }
 
   start = trimmed[..trimmed.size - mark.utf8_size()]
-  (unaccented, _) = unicode.split_suffix_where(start, tokens.is_accent)
-  if tokens.is_letter(try unaccented.chars.next_back()) { start } else { none }
+  (unaccented, _) = unicode.split_suffix_where(start, is_accent)
+  if is_letter(try unaccented.chars.next_back()) { start } else { none }
 }
 
 // More kinds of hyphen can break a word than are kept inside one.
@@ -56,6 +56,6 @@ fn may_break_word(c: Char) -> Bool {
 
     // Armenian, Hebrew, Canadian syllabics, Mongolian, kana, Garay and Yezidi have their own.
     '\u{58a}' | '\u{5be}' | '\u{1400}' | '\u{1806}' | '\u{30a0}' | '\u{10d6e}' | '\u{10ead}' => true
-    else => tokens.is_hyphen(c)
+    else => is_hyphen(c)
   }
 }

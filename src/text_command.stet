@@ -9,12 +9,12 @@ import ./mender { Mender }
 import ./messages { Invalid, Refusal }
 import ./options { Options, TextOptions }
 import ./output { print_ranking }
-import ./tokens
+import ./words { normalize_if_word }
 
 pub fn run(options: Options, text_options: TextOptions) {
   // No file is read unless any `--word` is one whole word.
   claim before io.reader_or_stdin(_) {
-    every typed in options.word { tokens.normalize_if_word(typed) is not none }
+    every typed in options.word { normalize_if_word(typed) is not none }
   }
 
   chosen = options.word.map(typed => word_of(typed, :option)) catch Invalid { reason } {
