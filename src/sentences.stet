@@ -8,10 +8,6 @@ import ./characters { is_word_char }
 // The scripts of a sentence's words so far, apart from those in ASCII. Some marks depend on them.
 pub type Scripts = List<unicode.Script>
 
-// The first and last code points of each range, in turn.
-const terminals: List<Int> =
-  unicode.property_ranges("Sentence_Terminal") else panic("Unicode has this property")
-
 pub fn ends_sentence(c: Char) -> Bool {
   match c {
     '.' | '!' | '?' | '…' | '\u{37e}' => true  // The last is the Greek question mark.
@@ -22,8 +18,18 @@ pub fn ends_sentence(c: Char) -> Bool {
     '\u{5c3}' | '\u{e5a}' | '\u{e5b}' | '\u{f0d}'..='\u{f12}' => true  // Hebrew, Thai and Tibetan.
     '\u{6dd}' => true  // The end of an Arabic verse.
     '\u{9f7}' => true  // This is meant for sums of money, but is typed for the Bengali stop.
-    else => Int(c) > 127 and terminals.chunks(2).any(range => range[0] <= Int(c) <= range[1])
+    else => Int(c) > 127 and is_terminal(c)
   }
+}
+
+// The first and last code points of each range, in turn.
+const terminals: List<Int> =
+  unicode.property_ranges("Sentence_Terminal") else panic("Unicode has this property")
+
+// A character is in a range if the next entry of the list closes one, or is that very character.
+fn is_terminal(c: Char) -> Bool {
+  next = terminals.partition_point(code => code < Int(c))
+  next % 2 == 1 or terminals.get(next) == Int(c)
 }
 
 // The kinds of break other than a line feed.

@@ -69,6 +69,16 @@ test "every stop ends a sentence wherever it stands, and is never part of a word
   }
 }
 
+test "a character is a terminal just when it's in one of Unicode's ranges" {
+  for edge in terminals {
+    for code in edge - 1..=edge + 1 {
+      c = Char.of(u32(code)) else panic("it's a character")
+      is_listed = terminals.chunks(2).any(range => range[0] <= code <= range[1])
+      expect (c, is_terminal(c)) == (c, is_listed)
+    }
+  }
+}
+
 test "a semicolon ends a question in Greek, and nothing in English" {
   expect split("Τι κάνεις; Καλά") == "τι κάνεις | καλά"
   expect split("Ήρθε το «1999» ; Ναι") == "ήρθε το 1999 | ναι"

@@ -1,6 +1,7 @@
 // Finds where a word ends, which depends on the marks that may be inside one.
 import unicode
-import ./characters { is_apostrophe, is_hyphen, is_word_char }
+import ./characters { is_accent, is_apostrophe, is_hyphen, is_word_char }
+import ./sentences { ends_sentence }
 import ./spellings { normalize }
 
 // Returns the size in bytes of the word that the text starts with.
@@ -25,23 +26,19 @@ pub fn normalize_if_word(typed: Str) -> Text? {
   if not found.is_empty() and normal == normalize(typed) { normal } else { none }
 }
 
-// Accents, and invisible characters such as a soft hyphen, belong to the word that they follow.
+// Accents, and formatting characters such as a soft hyphen, belong to the word that they follow.
+// But a zero-width space is there to separate words, and a stop is never swallowed.
 fn extends_word(c: Char) -> Bool {
-  match unicode.category(c) {
-    :nonspacing_mark | :spacing_mark | :enclosing_mark => true
-
-    // A zero-width space is there to separate words, and the end of a verse is a stop.
-    :format => c is not '\u{200b}' | '\u{6dd}'
-    else => false
-  }
+  if Int(c) < 128 { return false }  // This saves two lookups at the end of most words.
+  is_accent(c) or (unicode.category(c) is :format and c != '\u{200b}' and not ends_sentence(c))
 }
 
 // Whether a punctuation mark is inside a word, as in "don't", "well-known", "3.14" and "e.g.".
 fn joins(word: Str, mark: Char, rest: Str) -> Bool {
   if mark == ' ' { return false }  // Most words end like this.
 
-  (before, _) = unicode.split_suffix_where(word, is_hidden)
-  (_, after) = unicode.split_prefix_where(rest, is_hidden)
+  (before, _) = unicode.split_suffix_where(word, is_invisible)
+  (_, after) = unicode.split_prefix_where(rest, is_invisible)
   match mark {
     ',' => is_between_digits(before, after)
     '.' => is_between_digits(before, after) or is_between_initials(before, after)
@@ -51,7 +48,8 @@ fn joins(word: Str, mark: Char, rest: Str) -> Bool {
   }
 }
 
-fn is_hidden(c: Char) -> Bool { unicode.is_default_ignorable(c) and extends_word(c) }
+// One of these may stand between a mark and the letters that it joins.
+fn is_invisible(c: Char) -> Bool { unicode.is_default_ignorable(c) and extends_word(c) }
 
 fn is_between_digits(before: Str, after: Str) -> Bool {
   before.bytes.last() is some('0'..='9') and after.bytes.first() is some('0'..='9')
