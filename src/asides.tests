@@ -1,4 +1,5 @@
-import ./tokens
+import ./samples { every_line }
+import ./tokens { scanned }
 
 fn found_in(line: Str) -> List<Text> {
   find(line).map(aside => "{line[aside.opening..=aside.closing]}")
@@ -39,31 +40,14 @@ fn model(line: Str) -> List<Aside> {
 const alphabet: List<Text> = ["[", "]", "Å", "\r"]
 
 test "every short line has the asides that a plain model finds" {
-  for number in 0..alphabet.size.pow(8) {
-    line =
-      List.filled_by(8, at => alphabet[number / alphabet.size.pow(at) % alphabet.size]).join("")
-    expect (line, find(line)) == (line, model(line))
-  }
-}
-
-// Returns the line's words, with a bar for each boundary, and the scripts that it leaves open.
-fn scanned(line: Str, skipped: [Aside]) -> (List<Text>, sentences.Scripts) {
-  var parts = List<Text>()
-  scripts = tokens.scan(line, skipped, [], token => match token {
-    :word(word) => parts.push(word)
-    :boundary => parts.push("|")
-  })
-
-  (parts, scripts)
+  for line in every_line(alphabet, 8) { expect (line, find(line)) == (line, model(line)) }
 }
 
 // Whether a stop or a semicolon ends a sentence depends on the words around it.
 const sentence_parts: List<Text> = ["[", "]", "β", "1", ".", ";"]
 
 test "skipping a short line's asides leaves out their words, and changes nothing else" {
-  count = sentence_parts.size
-  for number in 0..count.pow(6) {
-    line = List.filled_by(6, at => sentence_parts[number / count.pow(at) % count]).join("")
+  for line in every_line(sentence_parts, 6) {
     (parts, scripts) = scanned(line, [])
     var kept = List<Text>(), end = 0
     for part in parts {

@@ -1,4 +1,4 @@
-import ./samples { headwords_of, table_of }
+import ./samples { every_sequence, headwords_of, table_of }
 
 // Generated text has few words, so that pairs repeat.
 table Piece | text: Str   | word: Str = "" | is_boundary: Bool = false {
@@ -100,8 +100,7 @@ test "a line with no word works like a blank one, just when it has three visible
   // The semicolon is a stop only while the sentence with the Greek goes on.
   (before, after) = ("βροχή heavy rain", "strong; wind")
   (divided, whole) = (corpus_of("{before}\n\n{after}"), corpus_of("{before} {after}"))
-  for number in 0..Mark.all.size.pow(4) {
-    marks = List.filled_by(4, at => Mark.all[number / Mark.all.size.pow(at) % Mark.all.size])
+  for marks in every_sequence(Mark.all, 4) {
     line = marks.map(mark => mark.text).join("")
     is_blank = marks.all(mark => mark is :space | :wide_space | :soft_hyphen)
     expected = if is_blank or marks.count(mark => mark.is_visible) >= 3 { divided } else { whole }

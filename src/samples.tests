@@ -1,4 +1,4 @@
-// Tables and lists for the tests of several modules.
+// Tables, lists and lines for the tests of several modules.
 import ./contingency { Count, Table }
 import ./headwords { Headwords }
 
@@ -20,4 +20,17 @@ pub fn headwords_of(lines: [Str]) -> Headwords {
   }
 
   headwords
+}
+
+// Returns every way of choosing `length` of the items in order, with repeats.
+pub fn every_sequence<T: Copy>(items: [T], length: Size) -> List<List<T>> {
+  List.filled_by(
+    items.size.pow(length),
+    number => List.filled_by(length, at => items[number / items.size.pow(at) % items.size]),
+  )
+}
+
+// Returns every line that's made of `length` of the parts.
+pub fn every_line(parts: [Text], length: Size) -> List<Text> {
+  every_sequence(parts, length).map(chosen => chosen.join(""))
 }

@@ -1,3 +1,4 @@
+import ./samples { every_sequence }
 import ./tokens { split }
 
 test "a word is the same however it's typed" {
@@ -25,12 +26,11 @@ const typings: List<List<Text>> = [
 
 test "retyping any one character of a short line changes no word and no boundary" {
   initials = each("", ".a.")
-  for number in 0..typings.size.pow(4) {
-    chosen = List.filled_by(4, at => number / typings.size.pow(at) % typings.size)
-    plain = chosen.map(index => typings[index][0])
+  for chosen in every_sequence(typings, 4) {
+    plain = chosen.map(ways => ways[0])
     expected = split(plain.join("") + initials)
-    for at, index in chosen {
-      for spelling in typings[index][1..] {
+    for at, ways in chosen {
+      for spelling in ways[1..] {
         line = plain[..at].join("") + spelling + plain[at + 1..].join("") + initials
         expect (line, split(line)) == (line, expected)
       }

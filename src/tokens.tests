@@ -1,15 +1,21 @@
+import ./samples { every_line }
 import ./spellings { normalize }
 
-// Returns the line's words, with a bar for each boundary.
-pub fn split(line: Str) -> Text {
+// Returns the line's words, with a bar for each boundary, and the scripts that it leaves open.
+pub fn scanned(line: Str, skipped: [Aside]) -> (List<Text>, Scripts) {
   var parts = List<Text>()
-  _ = scan(
-    line,
-    [],
-    [],
-    token => parts.push(if token is :word(word) { normalize(word) } else { "|" }),
-  )
-  parts.join(" ")
+  scripts = scan(line, skipped, [], token => match token {
+    :word(word) => parts.push(word)
+    :boundary => parts.push("|")
+  })
+
+  (parts, scripts)
+}
+
+// Returns the line's words in their normal form, and its bars, with spaces between them.
+pub fn split(line: Str) -> Text {
+  (parts, _) = scanned(line, [])
+  parts.map(part => normalize(part)).join(" ")
 }
 
 test "no word is empty, or holds a mark that always ends a sentence" (line: Text) {
@@ -41,9 +47,8 @@ fn may_precede_initial(text: Str) -> Bool {
 
 test "no letter, digit or sentence's end is lost from any short line" {
   initials = each("", ".a.")
-  for number in 0..alphabet.size.pow(6) {
-    parts = List.filled_by(6, at => alphabet[number / alphabet.size.pow(at) % alphabet.size])
-    line = parts.join("") + initials
+  for start in every_line(alphabet, 6) {
+    line = start + initials
     var expected = "", found = ""
     for at, byte in line.bytes {
       if byte is 'a' | '1' { expected.push(byte) }

@@ -1,3 +1,4 @@
+import ./samples { every_line }
 import ./tokens { scan, split }
 
 test "other punctuation only separates words" {
@@ -59,9 +60,8 @@ const word_parts: List<Text> = ["a", "É", "ﬁ", "1", ".", ",", "’", "-", "\u
 
 test "any word that a text has is accepted by itself, both as it's typed and as it's listed" {
   initials = each("", ".a.")
-  for number in 0..word_parts.size.pow(5) {
-    parts = List.filled_by(5, at => word_parts[number / word_parts.size.pow(at) % word_parts.size])
-    _ = scan(parts.join("") + initials, [], [], token => if token is :word(word) {
+  for start in every_line(word_parts, 5) {
+    _ = scan(start + initials, [], [], token => if token is :word(word) {
       listed = normalize(word)
       expect (word, normalize_if_word(word), normalize_if_word(listed)) == (word, listed, listed)
     })
