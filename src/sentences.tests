@@ -1,42 +1,30 @@
 import ./tokens { split }
 import ./words { normalize_if_word }
 
-test "a sentence ends at its mark, whatever follows" {
-  mark = each(".", "!", "?", "…", "。", "？", "।", "؟", "։", "።", "\u{37e}", "\u{2029}", "\r")
-  gap = each("", " ", "” “", ") ")
-  next = each("Rain", "rain")
-  expect split("so heavy{mark}{gap}{next} fell") == "so heavy | rain fell"
-}
+// Every mark that ends a sentence in any script. These don't come from the code's own list.
+fn stops() -> List<Char> {
+  common = ".!?。？।؟։።"
+  unlisted = "…‥⋯︙❓❔❕❗\u{37e}\u{5c3}\u{6dd}\u{9f7}๚๛།༎༏༐༑༒"  // Unicode's ranges lack these.
+  line_breaks = "\r\u{b}\u{c}\u{85}\u{2028}\u{2029}"
+  var marks = "{common}{unlisted}{line_breaks}".char_list()
 
-test "so it does at the marks that Unicode doesn't list" {
-  mark = each("‥", "⋯", "︙", "❓", "❔", "❕", "❗", "\u{5c3}", "๚", "๛", "།", "༎", "༒")
-  expect split("so heavy{mark} Rain fell") == "so heavy | rain fell"
-}
-
-test "every character that Unicode calls a sentence terminal is a boundary" {
   ranges = unicode.property_ranges("Sentence_Terminal") else panic("Unicode has this property")
   expect ranges.size > 100
   for range in ranges.chunks(2) {
     for code in range[0]..=range[1] {
-      mark = Char.of(u32(code)) else panic("it's a character")
-      expect split("so heavy{mark}rain fell") == "so heavy | rain fell"
+      marks.push_unique(Char.of(u32(code)) else panic("it's a character"))
     }
   }
+
+  marks
 }
 
-// All the stops but ".", which may be inside a word. These don't come from the code's own list.
-fn stops() -> List<Char> {
-  var marks = (
-    "…‥⋯︙❓❔❕❗\u{37e}\u{5c3}\u{6dd}\u{9f7}๚๛།༎༏༐༑༒" + "\r\u{b}\u{c}\u{85}\u{2028}\u{2029}"
-  ).char_list()
-  ranges = unicode.property_ranges("Sentence_Terminal") else panic("Unicode has this property")
-  for range in ranges.chunks(2) {
-    for code in range[0]..=range[1] {
-      marks.push(Char.of(u32(code)) else panic("it's a character"))
-    }
+test "a sentence ends at every stop, whether or not a space, a quote or a capital follows" {
+  gap = each("", " ", "” “", ") ")
+  next = each("Rain", "rain")
+  for mark in stops() {
+    expect (mark, split("so heavy{mark}{gap}{next} fell")) == (mark, "so heavy | rain fell")
   }
-
-  marks.filter(mark => mark != '.')
 }
 
 const neighbors: List<Text> = [
@@ -56,6 +44,7 @@ const neighbors: List<Text> = [
 
 test "every stop ends a sentence wherever it stands, and is never part of a word" {
   for mark in stops() {
+    if mark == '.' { continue }  // This one may be inside a number or initials.
     for before in neighbors {
       for after in neighbors {
         line = "a{before}{mark}{after}c"
