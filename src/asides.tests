@@ -19,7 +19,7 @@ test "brackets don't match across any kind of line break" {
   expect found_in("[a [b]{mark}c] [d]") == ["[b]", "[d]"]
 }
 
-// Straight from the ticket's words: each "]" takes the nearest "[" before it that's still open.
+// A slow model, in which each "]" takes the nearest "[" before it that's still open.
 fn model(line: Str) -> List<Aside> {
   var all = List<Aside>()
   for closing in 0..line.size {

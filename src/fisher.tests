@@ -6,14 +6,14 @@ const billion = 1_000_000_000
 fn shown(a: Count, b: Count, c: Count, d: Count) -> Text { score(table_of(a, b, c, d)).text() }
 
 // The expected values in this file are from mpmath, at 110 digits.
-test "ordinary tables" {
+test "the probability is right for ordinary tables" {
   expect shown(3, 1, 1, 3) == "0.242857"  // The lady tasting tea: 17/70.
   expect shown(8, 2, 12, 78) == "2.37827e-5"
   expect shown(110, 2442, 111, 29114) == "9.76348e-61"
   expect shown(1, 40_000, 50_000, billion) == "0.864665"
 }
 
-test "zero cells" {
+test "the probability is right when a cell is zero" {
   expect shown(5, 0, 0, 5) == "0.00396825"
   expect shown(0, 5, 5, 0) == "1.00000"
   expect shown(3, 0, 7, 90) == "0.000742115"
@@ -22,14 +22,14 @@ test "zero cells" {
   expect shown(1, 0, 0, Int.max_value() - 1) == "1.08420e-19"
 }
 
-test "probabilities far below the smallest float" {
+test "the probability is right far below the smallest float" {
   expect shown(30_000, 970_000, 1_970_000, 9_997_030_000) == "7.31530e-52636"
   expect shown(2 * billion, billion, billion, 3 * billion) == "6.34708e-269902582"
   expect shown(5 * billion, 0, 0, 5 * billion) == "2.87242e-3010299952"
   expect shown(4 * billion * billion, 1, 2, 5 * billion * billion) == "4.39067e-2685092597961980222"
 }
 
-test "billions of pairings, near independence" {
+test "the probability is right for billions of pairings that are near independence" {
   expect shown(billion + 1, billion, billion, billion) == "0.500006"
   expect shown(billion + 40_000, billion, billion, billion) == "0.263558"
   expect shown(billion - 40_000, billion, billion, billion) == "0.736469"
@@ -60,7 +60,7 @@ test "small tables match a count of the ways to draw them" (small: SmallTable) {
   expect either_rounding.has(score(small.cells()))
 }
 
-test "tails with billions of terms" {
+test "the probability is right when its tail has billions of terms" {
   n = 2 * billion * billion
   expect shown(n + 1, n, n, n - 1) == "0.500000"
   expect shown(n + 3 * billion, n, n, n) == "0.144422"

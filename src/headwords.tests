@@ -21,14 +21,14 @@ test "a headword counts as itself, and its forms go no further" {
 type Spelling = a | b | c | d | e
 data Line { headword: Spelling, forms: List<Spelling> }
 
-// The rule as the ticket words it.
+// A word counts as the one headword that it's under, unless it has several or is a headword itself.
 fn model_headword(lines: [Line], word: Spelling) -> Spelling {
   if lines.any(line => line.headword == word) { return word }
   above = Set.of(lines.filter(line => line.forms.has(word)).map(line => line.headword))
   if above.keys() is [only] { only } else { word }
 }
 
-test "each word counts as the rule says, whatever the order of the lines" (lines: List<Line>) {
+test "each word counts as a plain model says, whatever the order of the lines" (lines: List<Line>) {
   typed = lines.map(line => "{line.headword.name} {line.forms.map(form => form.name).join(" ")}")
   for order in [typed, typed.reversed(), typed.sorted()] {
     headwords = headwords_of(order.map(line => line[..]))

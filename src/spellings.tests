@@ -7,7 +7,7 @@ test "a word is the same however it's typed" {
   expect split("ΟΔΟΣ Straße हिन्दी") == "οδος straße हिन्दी"
 }
 
-test "and it's split the same way" {
+test "a word stays whole however its apostrophe, accent or hyphen is typed" {
   expect split("пʼять don´t don‘t") == "п'ять don't don't"
   expect split("les E\u{301}.U. sont") == "les é.u | sont"
   expect split("well-\u{ad}known") == "well-known"
@@ -65,7 +65,7 @@ test "every Latin ligature is split and counted like the letters that Unicode gi
   }
 }
 
-test "the other spellings that Unicode relates are still counted apart" {
+test "related spellings such as STRASSE and Straße are counted apart" {
   (one, other) = each(
     ("STRASSE", "Straße"),
     ("Işık", "ışık"),

@@ -18,7 +18,7 @@ test "products and quotients agree with whole numbers" (a: Int, b: Positive) {
 }
 
 // The expected values are from mpmath, at 60 digits.
-test "known logarithms" {
+test "logarithms match their known values to 30 digits" {
   expect one.ln() == zero
   expect has_30_digits_of(of(10.0).ln(), ln_10)
   expect has_30_digits_of(of_int(Int.max_value()).ln(), Wide {

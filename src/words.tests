@@ -1,12 +1,12 @@
 import ./samples { every_line }
 import ./tokens { scan, split }
 
-test "other punctuation only separates words" {
+test "commas, quotes, brackets and dashes separate words, and end no sentence" {
   expect split("cold, wet; (very) _heavy_: \"rain\"—and--'wind'")
     == "cold wet very heavy rain and wind"
 }
 
-test "some marks are inside a word" {
+test "an apostrophe, a hyphen or a number's comma or stop may be inside a word" {
   expect split("don't well-known 3.14 1,000 dogs' pre- and")
     == "don't well-known 3.14 1,000 dogs pre and"
   expect split("in 1999. 20 came") == "in 1999 | 20 came"
@@ -26,7 +26,7 @@ test "initials may start after any hyphen, or after a first letter and its apost
   expect split("l'O.N.U. a") == "l'o.n.u | a"
 }
 
-test "initials are cut after any other apostrophe, and if they have no last stop" {
+test "initials are cut after an apostrophe later in a word, and if they have no last stop" {
   expect split("isn't.U.S.") == "isn't | u.s |"
   expect split("dell'O.N.U.") == "dell'o | n.u |"
   expect split("anti-l'O.N.U.") == "anti-l'o | n.u |"

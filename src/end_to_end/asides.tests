@@ -165,7 +165,7 @@ test "a line is blank or dividing just when it is with its asides left in" with 
   })
 }
 
-test "an aside that can't end a sentence counts as an empty one would without the option" (
+test "skipping an aside that can't end a sentence is the same as emptying its brackets" (
   passages: List<(Glyph, List<Glyph>?)>,
 ) with scenarios {
   var full = "so ", emptied = "so "
@@ -208,7 +208,7 @@ test "two words share a sentence with --skip-brackets just when they do without 
   })
 }
 
-test "a text with no square brackets gives the same list with the option" (
+test "a text with no square brackets gives the same list with --skip-brackets" (
   pieces: List<(Glyph, Text)>,
 ) with scenarios {
   text = pieces.map(((glyph, other)) => glyph.text + other).join("")

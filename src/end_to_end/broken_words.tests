@@ -30,7 +30,7 @@ test "every kind of hyphen breaks a word" with scenarios {
   with_tool(() => { expect ranked("text", input) == ["- heavy rain"] })
 }
 
-test "other hyphens at a line's end join nothing" with scenarios {
+test "a hyphen at a line's end joins nothing unless it's between two letters" with scenarios {
   input = "pages 10-\nff\n\nwait--\nnow\n\nstop -\nhere\n\nsome-\n\nthing new-\n(old)\n"
   with_tool(() => {
     expect run_command("text --format tsv", input: input) == CommandResult {

@@ -26,7 +26,7 @@ test "forms count as their headword, for --min-count, --word and --hide too" wit
   })
 }
 
-test "nothing is guessed, however the headwords were typed and saved" with scenarios {
+test "no form's headword is guessed, however the list was typed and saved" with scenarios {
   input = "She found leaves. She ﬁnds leaves. She foun-\nded schools. She left.\n"
   with_tool(() => {
     write_file(
