@@ -1,4 +1,4 @@
-fn counted(sentences: [List<Word>], window: Window) -> Map<(Word, Word), Int> {
+fn counted(sentences: [List<Word>], window: Window) -> Counts {
   var pairings = Pairings()
   for sentence in sentences { pairings.add_sentence(sentence, window) }
   pairings.counts
