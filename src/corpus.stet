@@ -8,7 +8,7 @@ import ./sentences { Scripts }
 import ./spellings { normalize }
 import ./tokens { Token }
 
-part proofs/corpus
+part proofs/grouping, proofs/numbering, proofs/tables, proofs/windows
 
 pub type Corpus {
   pub readonly window: Window,
