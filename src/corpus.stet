@@ -1,6 +1,6 @@
 // Reads text a line at a time, and builds a table for each pair of words that it has.
 import ./asides
-import ./contingency
+import ./contingency { Table }
 import ./headwords { Headwords }
 import ./pairings { Pairings, Window, Word, in_sentence }
 import ./ranking { Pair }
@@ -128,22 +128,14 @@ pub fn Corpus.pairs(self) -> List<Pair> {
 
   var words = List<Str>()
   for word, _ in @vocabulary { words.push(word) }
-  prove words.size == @vocabulary.size
-  prove every at in 0..words.size { words[at] == @vocabulary.entry_list()[at].key }
-  prove is_inverse(words, @vocabulary)
-  spec spelled = pairings_in(@history, @window)
-  spec entries = @pairings.counts.entry_list()
+  proof keys_are_inverse(words, @vocabulary)
 
   totals = @pairings.totals(words.size)
   var pairs = List<Pair>()
   for (first, second), both in @pairings.counts {
-    invariant pairs.size + _rest.size() == entries.size
-    invariant every at, pair in pairs {
-      @vocabulary.get(pair.first) == entries[at].key.0
-        and @vocabulary.get(pair.second) == entries[at].key.1
-    }
-
-    invariant every pair in pairs { sorts_pairings(pair, spelled) and pair.cells.both > 0 }
+    invariant pairs.size + _rest.size() == @pairings.counts.size
+    invariant follow_counts(self, pairs)
+    invariant have_right_tables(self, pairs)
 
     cells = contingency.from_totals(
       both,
@@ -151,27 +143,12 @@ pub fn Corpus.pairs(self) -> List<Pair> {
       totals.as_second[second],
       totals.all,
     ) else panic("the totals were added up from the counts")
-    proof numbering_keeps_counts(
-      @vocabulary,
-      spelled,
-      @pairings.found,
-      words[first],
-      words[second],
-      first,
-      second,
-    )
-    proof cells_from_totals(spelled, words[first], words[second])
-    pairs.push(Pair { first: words[first], second: words[second], cells })
+    pair = Pair { first: words[first], second: words[second], cells }
+    proof totals_sort_pairings(self, pair, first, second)
+    pairs.push(pair)
   }
 
-  prove every at in 0..spelled.size {
-    any pair in pairs { pair.first == spelled[at].0 and pair.second == spelled[at].1 }
-  } by {
-    spec key = @pairings.found[at]
-    prove @pairings.found.count_of((key.0, key.1)) > 0
-    prove @pairings.counts.has(key)
-  }
-
+  proof no_pairing_is_missed(self, pairs)
   pairs
 }
 

@@ -36,6 +36,13 @@ spec fn is_inverse(words: [Str], vocabulary: Map<Text, Word>) -> Bool {
     and every word, number in vocabulary { number < words.size and words[number] == word }
 }
 
+proof fn keys_are_inverse(words: [Str], vocabulary: Map<Text, Word>) {
+  require every at, entry in vocabulary.entry_list() { entry.value == at }
+  require words.size == vocabulary.size
+  require every at in 0..words.size { words[at] == vocabulary.entry_list()[at].key }
+  claim is_inverse(words, vocabulary)
+}
+
 proof fn numbering_keeps_counts(
   vocabulary: Map<Text, Word>,
   spelled: [(Str, Str)],
