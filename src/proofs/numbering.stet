@@ -71,6 +71,5 @@ proof fn numbering_keeps_counts(
       first_number,
       second_number,
     )
-    prove (spelled[rest].1 == second) == (numbered[rest].1 == second_number)
   }
 }

@@ -55,7 +55,6 @@ proof fn no_pairing_is_missed(text: Corpus, pairs: [Pair]) {
   } by {
     spec key = text.pairings.found[at]
     prove text.pairings.found.count_of((key.0, key.1)) > 0
-    prove text.pairings.counts.has(key)
   }
 }
 
