@@ -1,66 +1,83 @@
 # collocate
 
-Finds collocations, such as "heavy rain". It ranks pairs of words by log-likelihood (G²) and by
-Fisher's exact test, from text or from counts that were gathered elsewhere.
+`collocate` helps dictionary editors find collocations, which are words such as "heavy" and "rain"
+that appear together more often than chance predicts. It counts the pairs of words in a text, or takes
+counts that were gathered elsewhere. It then ranks the pairs by log-likelihood (G²) or by Fisher's
+exact test.
 
-Build it with `stet build -o tmp/collocate`, and put that file on your PATH. `collocate text --help`
-lists the options.
+## Ranking the pairs in a text
 
-## From text
+Build the program in this folder, and put it on your PATH:
+
+    stet build -o tmp/collocate
+    export PATH="$PWD/tmp:$PATH"
+
+Then give it some text, on standard input or in files, as in `collocate text FILE...`.
 
     $ echo 'Heavy rain fell. We had heavy rain and strong wind. Strong wind, heavy rain!' | collocate text --top 2
     rank  first   second  log_likelihood    fisher_p  relation  both  first_only  second_only  neither
        1  heavy   rain           12.8910  0.00606061  attract      3           0            0        8
        2  strong  wind           10.4311   0.0181818  attract      2           0            0        9
 
-`collocate text --window 3 FILE...` pairs each word with the three that follow it in its sentence.
-The default is 1. Order matters, so "rain heavy" is another pair. The last four columns are the
-pair's table: the pairings that have both words in their places, only the first, only the second,
-or neither. Wider windows overlap, so read their probabilities as a ranking and not as a strict test.
+Each word is paired with the next one in its sentence, or with the next three if you add `--window 3`.
+Each such meeting is one *pairing*. Case is ignored, but order matters, so "rain heavy" is another pair.
 
-A sentence ends at `.`, `!`, `?`, `…` or their like in other scripts, at a blank line, at a
-dividing line such as `=====` or `* * *`, and at the end of a file. Add `--lines` if each line stands
-alone, as headlines do. Case is ignored. Text has to be UTF-8, and languages such as Chinese need
-spaces put between their words first.
+## Reading the list
 
-Initials are one word, as in "U.S.A." and "e.g.", and their last stop ends the sentence. They may
-start after any hyphen inside a word, as in "non-U.S.", or after an apostrophe that has just the
-word's first letter before it, as in "l'O.N.U.". Those are listed as "non-u.s" and "l'o.n.u". After
-any other apostrophe the first stop ends the sentence, so "isn't.U.S." is two sentences, and
-"dell'O.N.U." is cut into "dell'o" and "n.u". Initials with no last stop are cut too, so a text's
-"U.S.A" gives "u.s" and "a".
+- `log_likelihood` says how far the counts are from what chance predicts. Higher is stronger.
+- `fisher_p` is the probability of at least that many joint appearances, given the table's totals.
+  Lower is stronger. Wider windows overlap, so read their probabilities as a ranking and not as a
+  strict test.
+- `relation` says whether the words meet more often than chance predicts (`attract`), just as often
+  (`neutral`) or less often (`avoid`). Only those that attract get a rank. The rest come after them,
+  and those that avoid each other have a minus sign on their log-likelihood.
+- The last four columns are the cells of the pair's table. They count the pairings that have both
+  words in their places, only the first, only the second, or neither.
 
-A word that's broken by a hyphen at the end of a line is counted whole, but not with `--lines` or
-across files. The hyphen is always dropped, so "well-" and then "known" count as "wellknown", apart
-from "well-known".
+The list is ranked by log-likelihood unless you add `--by fisher`. `--word rain`, `--min-count 5` and
+`--top 20` choose rows without changing any score, and `--format tsv` is for other programs.
+`collocate text --help` lists all the options.
 
-## Skipping asides
+In `text`, `--word` has to be one whole word with nothing visible and no space around it. So
+`--word U.S` is fine, but `U.S.`, `'rain '`, `'heavy rain'` and `''` are wrong options. `counts` takes
+any `--word`. Giving `--word` twice is a wrong option too. Apart from `--hide` and `--headwords`, any
+other option that's given twice keeps its last value.
 
-`collocate text --skip-brackets` leaves out the words from a "[" to its matching "]", so the words on
-either side become neighbours. An aside still separates words, as in "rain[12]fell", and a sentence
-reads on past a line that has only "[laughs]". Other kinds of bracket are read as usual, and the
-option doesn't apply to the lists of headwords and hidden words.
+The program exits with 1 for a bad line, which it names, and with 2 for a wrong option, an unreadable
+file or output that can't be written.
 
-    $ echo 'Heavy [sic] rain fell.[12] Heavy rain [citation needed] came.' | collocate text --skip-brackets --top 1
-    rank  first  second  log_likelihood  fisher_p  relation  both  first_only  second_only  neither
-       1  heavy  rain           5.54518  0.166667  attract      2           0            0        2
+Allow a little over a minute and about 2 GB for twenty million words with ten million different pairs.
+Most runs have taken from 48 to 71 seconds. With `--min-count 5`, allow about 10 seconds and 1 GB.
+`--headwords` adds about 5 seconds, and can double the memory.
 
-Sentences end just where they do without the option, even inside an aside. That loses some pairings:
-"heavy [...] rain" and "heavy [see p. 3] rain" give no pair, and nor does "rain [βροχή]; wind", where
-the ";" ends a Greek question. "heavy [3.14] rain" still gives one.
+## Scoring counts that were gathered elsewhere
 
-Each "]" matches the nearest "[" before it that's still open, so "[see [3] below]" is skipped whole.
+`collocate counts` reads lines of `FIRST SECOND BOTH FIRST_TOTAL SECOND_TOTAL TOTAL`, split by spaces
+or tabs. The total may be up to 2^63 - 1.
 
-Both brackets have to be on the same line. One with no match there is ordinary punctuation, so a stray
-bracket can't swallow a chapter, but an aside that's wrapped onto a second line is counted as text.
-The exception is a wrap inside a broken word, as in "[cita-" and then "tion needed]", since mending
-the word makes those two lines one.
+    $ printf 'the of 0 600000000 300000000 10000000000\nheavy rain 30000 1000000 2000000 10000000000\n' | collocate counts
+    rank  first  second  log_likelihood        fisher_p  relation   both  first_only  second_only     neither
+       1  heavy  rain            242382  7.31530e-52636  attract   30000      970000      1970000  9997030000
+       -  the    of          -3.77118e7         1.00000  avoid         0   600000000    300000000  9100000000
+
+With `--cells`, the last three numbers are `FIRST_ONLY SECOND_ONLY NEITHER` instead. The program can't
+tell the two layouts apart, so cells that are given without `--cells`, or totals with it, may be scored
+as another table with no warning.
+
+If the lines' totals aren't all equal, as when a file was cut off, one warning goes to standard error
+before the list. It names the first line that differs from the first line of counts, and gives both
+totals. Every line is compared, even one that isn't listed. The list and the exit code don't change,
+so collections can still be mixed.
 
 ## Grouping forms under headwords
 
 `collocate text --headwords FILE` counts every form as its headword, in all four cells of every
 table. Each line is a headword and then its forms, if any, split by spaces or tabs. A headword may
 have several lines, repeats are harmless, and unlisted words count as themselves.
+
+A headword is one word, and comes first on its line, and nothing warns you otherwise. "ice cream"
+makes "cream" a form of "ice", even with a tab after it, and the lines "rains rain" and "rained rain"
+group nothing.
 
     $ printf 'heavy heavier\nrain rains rained\nspirit spirits\n' > heads.txt
     $ echo 'Heavy rain. Heavier rains. Heavy rain. High spirits.' | collocate text --headwords heads.txt
@@ -77,21 +94,6 @@ Nothing is guessed, so some forms aren't grouped. A headword always counts as it
 also another's form. So does a form that's given under two different headwords, such as "leaves"
 under "leaf" and "leave". The order of the lines never matters.
 
-## From counts
-
-Each line is `FIRST SECOND BOTH FIRST_TOTAL SECOND_TOTAL TOTAL`, split by spaces or tabs. With
-`--cells`, the last three are `FIRST_ONLY SECOND_ONLY NEITHER` instead. The total may be up to 2^63 - 1.
-
-    $ printf 'the of 0 600000000 300000000 10000000000\nheavy rain 30000 1000000 2000000 10000000000\n' | collocate counts
-    rank  first  second  log_likelihood        fisher_p  relation   both  first_only  second_only     neither
-       1  heavy  rain            242382  7.31530e-52636  attract   30000      970000      1970000  9997030000
-       -  the    of          -3.77118e7         1.00000  avoid         0   600000000    300000000  9100000000
-
-If the lines' totals aren't all equal, as when a file was cut off, one warning on standard error names
-the first line that differs from the first line of counts, and gives both totals. Every line is
-compared, even one that isn't listed. The list and the exit code don't change, so collections can
-still be mixed.
-
 ## Hiding common words
 
 With either command, `--hide FILE` leaves out each pair that has one of the file's words, before ranks
@@ -103,28 +105,68 @@ hidden, so one list serves for every entry.
 Both lists are UTF-8, and may have blank lines. An entry is matched as `--word` is: in `counts`
 exactly, and in `text` whatever its case or ligatures. In `text` it has to be one whole word with no
 punctuation around it, so "don't" and "u.s.a" are fine, but a line with "rains," or "->" is refused.
+In `counts` the whole line is the entry, so a list with a second column, such as a frequency, hides
+nothing and gives no warning. The same goes for a list whose lines end with a lone carriage return,
+or that's in UTF-16 with no byte-order mark.
 
 `--hide` and `--headwords` may each be given several times. An option's files are read in the order
 given, and count as if all their lines were in one file. So a form that's under different headwords
 in two files counts as itself.
 
-## Reading the list
+## Skipping asides
 
-- `fisher_p` is the probability of at least that many joint appearances, given the table's totals.
-- Only words that meet more often than chance predicts get a rank. The rest come after them, and
-  those that avoid each other have a minus sign on their log-likelihood.
-- `--by fisher` ranks by that probability. `--word rain`, `--min-count 5` and `--top 20` choose
-  rows without changing any score, and `--format tsv` is for other programs.
-- In `text`, `--word` has to be one whole word with nothing visible and no space around it. So
-  `--word U.S` is fine, but `U.S.`, `'rain '`, `'heavy rain'` and `''` are wrong options. `counts`
-  takes any `--word`.
-- Giving `--word` twice is a wrong option. Apart from the two lists, any other option that's given
-  twice keeps its last value.
+`collocate text --skip-brackets` leaves out the words from a "[" to its matching "]", so the words on
+either side become neighbours. An aside still separates words, as in "rain[12]fell", and a sentence
+reads on past a line that has only "[laughs]". Other kinds of bracket are read as usual, and the
+option doesn't apply to the lists of headwords and hidden words.
 
-It exits with 1 for a bad line, which it names, and with 2 for a wrong option, an unreadable file or
-output that can't be written. Twenty million words with 9.5 million different pairs take about 35
-seconds and 2 GB, or 8 seconds and 1 GB with `--min-count 5`. `--headwords` adds about 5 seconds,
-and doubles the memory.
+    $ echo 'Heavy [sic] rain fell.[12] Heavy rain [citation needed] came.' | collocate text --skip-brackets --top 1
+    rank  first  second  log_likelihood  fisher_p  relation  both  first_only  second_only  neither
+       1  heavy  rain           5.54518  0.166667  attract      2           0            0        2
+
+Sentences end just where they do without the option, even inside an aside. That loses some pairings:
+"heavy [...] rain" and "heavy [see p. 3] rain" give no pair, and nor does "rain [βροχή]; wind", where
+the ";" ends a Greek question. "heavy [3.14] rain" still gives one. A line with only "[♪♪]" is still a
+dividing line, and "===== [edit]" still isn't.
+
+Brackets inside a word leave a different word, so "[T]he" gives "he", and "hea[Pg 12]vy" gives "hea"
+and "vy".
+
+Each "]" matches the nearest "[" before it that's still open, so "[see [3] below]" is skipped whole.
+
+Both brackets have to be on the same line. One with no match there is ordinary punctuation, so a stray
+bracket can't swallow a chapter, but an aside that's wrapped onto a second line is counted as text.
+The exception is a wrap inside a broken word, as in "[cita-" and then "tion needed]", since mending
+the word makes those two lines one.
+
+## How text is split into sentences and words
+
+Text has to be UTF-8. UTF-16 with no byte-order mark may not be refused, and English is then listed as
+pairs of single letters. Languages such as Chinese need spaces put between their words first.
+
+A sentence ends at `.`, `!`, `?`, `…` or their like in other scripts, at a blank line, at a
+dividing line such as `=====` or `* * *`, and at the end of a file. Some ends are missed:
+- A heading or a list item with none of those after it is paired with the next line. Add `--lines` if
+  each line stands alone, as headlines do.
+- A line that's drawn with the Arabic tatweel (U+0640) or the Japanese ー counts as a word.
+- The ";" of a Greek question needs a Greek letter since the last stop, so "ο κ. Smith;" runs on.
+
+A word may have an apostrophe or a hyphen inside it, but most other marks split it, and the halves are
+counted as a pair. That happens to the Catalan "col·legi", to "H₂O", to the Armenian "Ինչո՞ւ" and to
+Hebrew abbreviations with a gershayim (U+05F4).
+
+A word that's broken by a hyphen at the end of a line is counted whole, but not with `--lines` or
+across files. The hyphen is always dropped, so "well-" and then "known" count as "wellknown", apart
+from "well-known", and "pre-" and then "and post-war" give "preand".
+
+Initials are one word, as in "U.S.A." and "e.g.", and their last stop ends the sentence. They may
+start after any hyphen inside a word, as in "non-U.S.", or after an apostrophe that has just the
+word's first letter before it, as in "l'O.N.U.". Those are listed as "non-u.s" and "l'o.n.u". After
+any other apostrophe the first stop ends the sentence, so "isn't.U.S." is two sentences, and
+"dell'O.N.U." is cut into "dell'o" and "n.u". Initials with no last stop are cut too, so a text's
+"U.S.A" gives "u.s" and "a".
+
+[NOTES.md](NOTES.md) has the finer rules.
 
 ## What's proved, and what's tested
 
@@ -132,7 +174,7 @@ The proofs cover counting, grouping and ranking. They start from the words, sent
 fields that were found in the input, and finding those is only tested. So is the arithmetic of the
 two scores. The proofs don't rule out a crash, as when memory runs out.
 
-Proved:
+These rules are proved:
 - Two words are a pair just when the second follows the first within the window, with no boundary
   between them. A boundary is put at the end of each file.
 - Each pair's table counts every pairing in the text once, in the right cell.
@@ -161,24 +203,32 @@ Proved:
 - However long a word is, it can't widen a column of the table past a fixed limit. The proof doesn't
   say what that limit is.
 
-Only tested:
-- That both scores are right to six digits. They're compared with exact fractions on small tables,
-  and with a 120-digit reference on about 4,000 more, with zero cells and totals up to 2^63 - 1.
-  About 1,200 of those are too large to add up term by term, so there the reference uses a close
+The rest is only tested:
+- Both scores are right to six digits. They're compared with exact fractions on small tables, and
+  with a 120-digit reference on about 4,000 more, with zero cells and totals up to 2^63 - 1. About
+  1,200 of those are too large to add up term by term, so there the reference uses a close
   approximation, which it checks against its own sums on smaller tables.
-- Finding the words and the sentence boundaries, `--lines`, and which spellings are the same word.
-  A boundary that isn't found isn't respected.
-- Mending broken words, and that it never carries words into another sentence or file.
-- That `--skip-brackets` leaves out the words of the asides that were found, and changes nothing
-  else, such as where a sentence ends.
-- Where a line ends, and so that a stray bracket can't swallow the lines after it. Lines that a
+- Words and sentence boundaries are found as described, with or without `--lines`, and the right
+  spellings count as one word. A boundary that isn't found isn't respected.
+- Broken words are mended, and that never carries words into another sentence or file.
+- `--skip-brackets` leaves out the words of the asides that were found, and changes nothing else,
+  such as where a sentence ends.
+- The input is cut into lines, so a stray bracket can't swallow the lines after it. Lines that a
   broken word joins count as one, so an aside can run across those.
-- Splitting a line of counts into fields, and stopping at a line that isn't accepted.
-- Reading the two lists, which entries are refused, and that `--word` and `--hide` go by headwords.
-- That `--word` and both lists accept every word that `text` lists.
-- That splitting a list among several files changes nothing, and what other repeated options do.
-- Putting a pair's forms in order, and how many of them are shown.
-- What the warning about totals says, including which line it names.
-- Breaking ties, and the order among the independent pairs and among the avoiding ones. So it's
-  only tested that hiding a word leaves those in the same order.
-- Reading the files, passing the options, words and pairs from one step to the next, and printing.
+- A line of counts is split into its fields, and the program stops at one that isn't accepted.
+- The warning about totals names the right line and both totals.
+- The two lists are read, their bad entries are refused, and `--word` and `--hide` go by headwords.
+- `--word` and both lists accept every word that `text` lists.
+- Splitting a list among several files changes nothing, and other repeated options work as described.
+- A pair's forms are put in order, and the right number of them are shown.
+- Ties are broken, and the independent pairs and the avoiding ones are ordered, as NOTES.md says. So
+  it's only tested that hiding a word leaves those in the same order.
+- The files are read, the options, words and pairs are passed from one step to the next, and the list
+  is printed.
+
+## Working on the code
+
+src/main.stet hands over to src/text_command.stet or src/counts_command.stet, so start reading there.
+A module's tests are beside it, and its longer proofs are in src/proofs/. The tests that run the whole
+program are in src/end_to_end/, by subject, and the scripts in test/ try the built one. To check a
+change, run `stet prove --thorough` and then `stet test --thorough --scripts`.
